@@ -1,0 +1,88 @@
+// Shares an hour's load among the wind, the generators and the battery. Since each step of the
+// game is an hour, a kW of power is also a kWh of energy.
+import ./machines { Band, unit_count }
+
+pub const battery_capacity = 2400  // kWh
+pub const battery_rate = 600       // kW, in or out
+
+pub type Charge = Int where 0 <= it <= battery_capacity
+
+// What the station has to work with in an hour.
+pub data Supply { wind: Size, bands: [Band; unit_count], charge: Charge }
+
+pub fn Supply.battery_power(self) -> Size { min(@charge, battery_rate) }
+
+// The largest load that can be served.
+pub fn Supply.limit(self) -> Size { @wind + @bands.sum(band => band.high) + @battery_power() }
+
+// Where an hour's energy came from and where it went.
+pub data Flow {
+  wind: Size,
+  outputs: [Size; unit_count],
+  drawn: Size,  // Taken from the battery.
+  used: Size,
+  stored: Size,  // Added to the battery.
+  charging_loss: Size,
+  dumped: Size,  // A surplus that the battery couldn't take.
+}
+
+pub fn Flow.supplied(self) -> Size { @wind + @outputs.sum() + @drawn }
+
+pub fn Flow.lost(self) -> Size { @charging_loss + @dumped }
+
+pub spec fn is_balanced(flow: Flow) -> Bool {
+  flow.wind + flow.outputs.sum() + flow.drawn
+    == flow.used + flow.stored + flow.charging_loss + flow.dumped
+}
+
+// Returns outputs that come as near to a total of `wanted` as the bands allow.
+fn load_machines(bands: [Band; unit_count], wanted: Int) -> [Size; unit_count] {
+  claim every at in 0..unit_count { bands[at].low <= result[at] <= bands[at].high }
+  claim result.sum() == max(bands.sum(band => band.low), min(wanted, bands.sum(band => band.high)))
+
+  var outputs: [Size; unit_count] = [0; unit_count]
+  var left = max(wanted - bands.sum(band => band.low), 0)
+  for at in 0..unit_count {
+    extra = min(left, bands[at].high - bands[at].low)
+    outputs[at] = bands[at].low + extra
+    left -= extra
+  }
+
+  outputs
+}
+
+// Serves `load` from the wind, then the generators, and the battery last. A surplus always goes to
+// the battery, but the generators only work harder to fill it while `is_charging`.
+pub fn dispatch(supply: Supply, load: Size, is_charging: Bool) -> Flow {
+  proved require load <= supply.limit()
+  claim is_balanced(result) and result.used == load and result.wind == supply.wind
+  claim every at in 0..unit_count {
+    supply.bands[at].low <= result.outputs[at] <= supply.bands[at].high
+  }
+
+  // The battery stays within its limits.
+  claim result.drawn <= min(supply.charge, battery_rate)
+  claim result.stored <= min(battery_capacity - supply.charge, battery_rate)
+
+  // No fuel or charge is spent on energy that's then dumped.
+  claim if result.dumped > 0 {
+    result.drawn == 0 and every at in 0..unit_count { result.outputs[at] == supply.bands[at].low }
+  }
+
+  room = min(battery_rate, battery_capacity - supply.charge)
+  wanted = if is_charging { load + room } else { load }
+  outputs = load_machines(supply.bands, wanted - supply.wind)
+  made = supply.wind + outputs.sum()
+  surplus = max(made - load, 0)
+  intake = min(surplus, room)
+  charging_loss = intake / 10
+  Flow {
+    wind: supply.wind,
+    outputs,
+    drawn: max(load - made, 0),
+    used: load,
+    stored: intake - charging_loss,
+    charging_loss,
+    dumped: surplus - intake,
+  }
+}

@@ -1,0 +1,34 @@
+fn supply(wind: Size, charge: Charge) -> Supply {
+  Supply {
+    wind,
+    bands: [Band { low: 500, high: 900 }, Band {}, Band { low: 100, high: 600 }],
+    charge,
+  }
+}
+
+test "the cheapest machine takes the load first" {
+  expect dispatch(supply(200, 1000), 1000, false).outputs == [700, 0, 100]
+  expect dispatch(supply(200, 1000), 1400, false).outputs == [900, 0, 300]
+}
+
+test "the battery is the last resort" {
+  expect dispatch(supply(200, 1000), 1700, false).drawn == 0
+  expect dispatch(supply(200, 1000), 1950, each(false, true)).drawn == 250
+}
+
+test "the battery gives no more than its rate or its charge" {
+  expect supply(0, 1000).limit() == 2100
+  expect supply(0, 40).limit() == 1540
+}
+
+test "charging works the machines harder, and loses a tenth" {
+  flow = dispatch(supply(0, 0), 700, true)
+  expect flow.outputs == [900, 0, 400]
+  expect flow.stored == 540 and flow.charging_loss == 60 and flow.dumped == 0
+}
+
+test "a surplus fills the battery, and the rest is dumped" {
+  flow = dispatch(supply(900, 2300), 1000, false)
+  expect flow.outputs == [500, 0, 100]
+  expect flow.stored == 90 and flow.lost() == 410 and flow.supplied() == 1500
+}
