@@ -1,0 +1,93 @@
+// One hour in the life of the station and the town. The spec's three rules are claimed here.
+import arrays
+import ./cuts { CutOrder }
+import ./grid { Charge, Flow, Supply }
+import ./machines { Machine, Unit, unit_count }
+import ./town { Hour, Neighborhood, Place, place_count }
+import ./weather { Sky }
+
+// What the player wants in one hour.
+pub data Orders { is_lit: [Bool; unit_count], is_charging: Bool, cut_order: CutOrder }
+
+// The arrays are indexed by Unit and by Place.
+pub data Island {
+  machines: [Machine; unit_count],
+  charge: Charge,
+  neighborhoods: [Neighborhood; place_count],
+}
+
+pub fn Island.new() -> Island {
+  Island {
+    machines: [Machine.hot(:agnes), Machine.cold(:bertha), Machine.cold(:diesel)],
+    charge: 1200,
+    neighborhoods: arrays.filled_by(at => Neighborhood(Place.all[at])),
+  }
+}
+
+// What happened in an hour.
+pub data Report {
+  hour: Hour,
+  sky: Sky,
+  limit: Size,  // The largest load that could have been served.
+  demands: [Size; place_count],
+  is_dark: [Bool; place_count],
+  flow: Flow,
+  fuel: [Size; unit_count],
+}
+
+// A machine's hour obeys its specifications, and it only gets warmer by burning fuel.
+spec fn is_within_limits(before: Machine, after: Machine, output: Int, fuel: Int) -> Bool {
+  unit = before.unit
+  after.unit == unit
+    and after.output == output
+    and (after.warmth == 0 or (after.warmth <= before.warmth + 1 and fuel > 0))
+    and (output == 0
+      or (before.warmth >= unit.warm_up
+        and unit.least <= output <= unit.most
+        and before.output - unit.ramp <= output <= max(unit.least, before.output + unit.ramp)))
+}
+
+pub fn Island.run_hour(edit self, hour: Hour, sky: Sky, orders: Orders) -> Report {
+  // Energy supplied equals energy used, stored or lost.
+  claim grid.is_balanced(result.flow)
+  claim result.flow.wind == sky.wind_power()
+  claim result.flow.used == cuts.lit_load(result.demands, result.is_dark)
+  claim @charge == old @charge + result.flow.stored - result.flow.drawn
+
+  // No generator runs before warming up or beyond its limits.
+  claim every at in 0..unit_count {
+    is_within_limits(old @machines[at], @machines[at], result.flow.outputs[at], result.fuel[at])
+  }
+
+  // Neighborhoods are cut in the player's order, and only until the rest can be served.
+  claim cuts.follows_order(orders.cut_order, result.is_dark)
+  claim cuts.stops_in_time(orders.cut_order, result.demands, result.is_dark, result.limit)
+
+  for at in 0..unit_count {
+    if orders.is_lit[at] { @machines[at].light() } else { @machines[at].put_out() }
+  }
+
+  supply = Supply {
+    wind: sky.wind_power(),
+    bands: arrays.map(@machines, machine => machine.band()),
+    charge: @charge,
+  }
+
+  limit = supply.limit()
+  demands = arrays.map(@neighborhoods, each => each.demand(hour, sky.temperature))
+  served = orders.cut_order.cut(demands, limit)
+  flow = grid.dispatch(supply, served.load, orders.is_charging)
+
+  @charge += flow.stored - flow.drawn
+  var fuel: [Size; unit_count] = [0; unit_count]
+  for at in 0..unit_count { fuel[at] = @machines[at].work(flow.outputs[at]) }
+  for at in 0..place_count {
+    if served.is_dark[at] {
+      @neighborhoods[at].spend_dark_hour(hour)
+    } else {
+      @neighborhoods[at].spend_lit_hour(hour)
+    }
+  }
+
+  Report { hour, sky, limit, demands, is_dark: served.is_dark, flow, fuel }
+}
