@@ -7,13 +7,15 @@ pub const battery_rate = 600       // kW, in or out
 
 pub type Charge = Int where 0 <= it <= battery_capacity
 
+pub fn battery_power(charge: Charge) -> Size { min(charge, battery_rate) }
+
 // What the station has to work with in an hour.
 pub data Supply { wind: Size, bands: [Band; unit_count], charge: Charge }
 
-pub fn Supply.battery_power(self) -> Size { min(@charge, battery_rate) }
-
 // The largest load that can be served.
-pub fn Supply.limit(self) -> Size { @wind + @bands.sum(band => band.high) + @battery_power() }
+pub fn Supply.limit(self) -> Size {
+  @wind + @bands.sum(band => band.high) + battery_power(@charge)
+}
 
 // Where an hour's energy came from and where it went.
 pub data Flow {

@@ -1,6 +1,7 @@
 // One hour in the life of the station and the town. The spec's three rules are claimed here.
 import arrays
 import ./cuts { CutOrder }
+import ./failures { Failure, Luck }
 import ./grid { Charge, Flow, Supply }
 import ./machines { Machine, Unit, unit_count }
 import ./town { Hour, Neighborhood, Place, place_count }
@@ -18,7 +19,7 @@ pub data Island {
 
 pub fn Island.new() -> Island {
   Island {
-    machines: [Machine.hot(:agnes), Machine.cold(:bertha), Machine.cold(:diesel)],
+    machines: [Machine.hot(:agnes, 350), Machine.cold(:bertha, 200), Machine.cold(:diesel, 250)],
     charge: 1200,
     neighborhoods: arrays.filled_by(at => Neighborhood(Place.all[at])),
   }
@@ -33,6 +34,7 @@ pub data Report {
   is_dark: [Bool; place_count],
   flow: Flow,
   fuel: [Size; unit_count],
+  failures: List<Failure>,
 }
 
 // A machine's hour obeys its specifications, and it only gets warmer by burning fuel.
@@ -47,7 +49,7 @@ spec fn is_within_limits(before: Machine, after: Machine, output: Int, fuel: Int
         and before.output - unit.ramp <= output <= max(unit.least, before.output + unit.ramp)))
 }
 
-pub fn Island.run_hour(edit self, hour: Hour, sky: Sky, orders: Orders) -> Report {
+pub fn Island.run_hour(edit self, hour: Hour, sky: Sky, luck: Luck, orders: Orders) -> Report {
   // Energy supplied equals energy used, stored or lost.
   claim grid.is_balanced(result.flow)
   claim result.flow.wind == sky.wind_power()
@@ -67,6 +69,7 @@ pub fn Island.run_hour(edit self, hour: Hour, sky: Sky, orders: Orders) -> Repor
     if orders.is_lit[at] { @machines[at].light() } else { @machines[at].put_out() }
   }
 
+  failed = failures.strike(edit @machines, luck, grid.battery_power(@charge))
   supply = Supply {
     wind: sky.wind_power(),
     bands: arrays.map(@machines, machine => machine.band()),
@@ -89,5 +92,5 @@ pub fn Island.run_hour(edit self, hour: Hour, sky: Sky, orders: Orders) -> Repor
     }
   }
 
-  Report { hour, sky, limit, demands, is_dark: served.is_dark, flow, fuel }
+  Report { hour, sky, limit, demands, is_dark: served.is_dark, flow, fuel, failures: failed }
 }

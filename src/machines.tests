@@ -39,3 +39,11 @@ test "a machine burns fuel while it warms up, and none while it's cold" {
   var hot = Machine.hot(:agnes)
   expect hot.work(600) == 160 + 270
 }
+
+test "starting and running wear a machine" {
+  var diesel = Machine.cold(:diesel)
+  diesel.light()
+  diesel.light()
+  _ = flat_out(edit diesel, 3)
+  expect diesel.wear == 15 + 2 * 3
+}

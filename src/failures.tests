@@ -1,0 +1,40 @@
+// Returns a machine that has worked its way up to `output`.
+fn running(unit: Unit, output: Size) -> Machine {
+  var machine = Machine.hot(unit, 200)
+  while machine.output < output { _ = machine.work(min(machine.band().high, output)) }
+  machine
+}
+
+fn busy_station() -> [Machine; unit_count] {
+  [running(:agnes, 1000), running(:bertha, 500), running(:diesel, 300)]
+}
+
+const agnes_fails: Luck = [0, roll_count - 1, roll_count - 1]
+
+test "with good luck nothing fails, however worn" {
+  var station = [Machine.hot(:agnes, 1000), Machine.hot(:bertha, 1000), Machine.hot(:diesel, 1000)]
+  expect strike(edit station, good_luck, 0) == []
+}
+
+test "neither a new machine nor a cold one breaks down" {
+  var station = [Machine.hot(:agnes), Machine.cold(:bertha, 1000), Machine.cold(:diesel, 1000)]
+  expect strike(edit station, [0, 0, 0], 0) == []
+}
+
+test "a charged battery cushions a breakdown" {
+  var station = busy_station()
+  expect strike(edit station, agnes_fails, 600) == [:broke_down(:agnes, 1000)]
+  expect station[0].is_broken and station[1].output == 500
+}
+
+test "one trip sets off another that the breakdown alone would have spared" {
+  var station = busy_station()
+  expect strike(edit station, agnes_fails, 500)
+    == [:broke_down(:agnes, 1000), :tripped(:bertha, 500, 500), :tripped(:diesel, 300, 1000)]
+  expect station.all(machine => machine.band().high == 0)
+  expect station[1].is_lit and not station[1].is_broken
+}
+
+test "wear makes a machine easier to trip" {
+  expect tolerance(Machine.hot(:bertha)) == 450 and tolerance(Machine.hot(:bertha, 1000)) == 225
+}
