@@ -51,5 +51,5 @@ pub fn strike(edit machines: [Machine; unit_count], luck: Luck, cushion: Size) -
 }
 
 pub spec fn is_same_or_stopped(before: Machine, after: Machine) -> Bool {
-  after == before or (after.unit == before.unit and after.warmth == 0)
+  after == before or (before.output > 0 and after.unit == before.unit and after.warmth == 0)
 }

@@ -1,5 +1,6 @@
 // One hour in the life of the station and the town. The spec's three rules are claimed here.
 import arrays
+import ./crew { Shift }
 import ./cuts { CutOrder }
 import ./failures { Failure, Luck }
 import ./grid { Charge, Flow, Supply }
@@ -8,14 +9,23 @@ import ./town { Hour, Neighborhood, Place, place_count }
 import ./weather { Sky }
 
 // What the player wants in one hour.
-pub data Orders { is_lit: [Bool; unit_count], is_charging: Bool, cut_order: CutOrder }
+pub data Orders {
+  is_lit: [Bool; unit_count],
+  is_charging: Bool,
+  cut_order: CutOrder,
+  repair: Unit? = none,
+}
 
 // The arrays are indexed by Unit and by Place.
-pub data Island {
-  machines: [Machine; unit_count],
-  charge: Charge,
-  neighborhoods: [Neighborhood; place_count],
+pub type Island {
+  pub readonly machines: [Machine; unit_count],
+  pub readonly charge: Charge,
+  pub readonly neighborhoods: [Neighborhood; place_count],
+  pub readonly shift: Shift? = none,  // The crew's work in the last hour.
 }
+  claim every at in 0..unit_count { Int(@machines[at].unit) == at }
+  // A machine stays out of service for as long as the crew has it in pieces.
+  claim if @shift is some(shift) and shift.hours_left > 0 { @machines[Int(shift.unit)].is_broken }
 
 pub fn Island.new() -> Island {
   Island {
@@ -35,6 +45,7 @@ pub data Report {
   flow: Flow,
   fuel: [Size; unit_count],
   failures: List<Failure>,
+  shift: Shift?,
 }
 
 // A machine's hour obeys its specifications, and it only gets warmer by burning fuel.
@@ -65,6 +76,7 @@ pub fn Island.run_hour(edit self, hour: Hour, sky: Sky, luck: Luck, orders: Orde
   claim cuts.follows_order(orders.cut_order, result.is_dark)
   claim cuts.stops_in_time(orders.cut_order, result.demands, result.is_dark, result.limit)
 
+  @shift = crew.next_shift(@shift, orders.repair, edit @machines)
   for at in 0..unit_count {
     if orders.is_lit[at] { @machines[at].light() } else { @machines[at].put_out() }
   }
@@ -84,6 +96,7 @@ pub fn Island.run_hour(edit self, hour: Hour, sky: Sky, luck: Luck, orders: Orde
   @charge += flow.stored - flow.drawn
   var fuel: [Size; unit_count] = [0; unit_count]
   for at in 0..unit_count { fuel[at] = @machines[at].work(flow.outputs[at]) }
+  if @shift is some(shift) { crew.end_shift(shift, edit @machines) }
   for at in 0..place_count {
     if served.is_dark[at] {
       @neighborhoods[at].spend_dark_hour(hour)
@@ -92,5 +105,15 @@ pub fn Island.run_hour(edit self, hour: Hour, sky: Sky, luck: Luck, orders: Orde
     }
   }
 
-  Report { hour, sky, limit, demands, is_dark: served.is_dark, flow, fuel, failures: failed }
+  Report {
+    hour,
+    sky,
+    limit,
+    demands,
+    is_dark: served.is_dark,
+    flow,
+    fuel,
+    failures: failed,
+    shift: @shift,
+  }
 }

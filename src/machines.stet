@@ -32,7 +32,7 @@ pub data Band { low: Size = 0, high: Size = 0 } where low <= high
 pub type Machine {
   pub readonly unit: Unit,
   pub readonly wear: Wear = 0,
-  pub readonly is_broken: Bool = false,
+  pub readonly is_broken: Bool = false,  // It has broken down, or the crew has it in pieces.
   pub readonly is_lit: Bool = false,
   pub readonly warmth: Size = 0,  // Hours that it has been lit without a break, up to its warm-up.
   pub readonly output: Size = 0,  // The kW that it made in the last hour, unless it has gone out.

@@ -1,0 +1,45 @@
+// The island's one repair crew.
+import ./machines { Machine, Unit, unit_count }
+
+// What it takes to overhaul a machine that hasn't broken. Parts are in crowns.
+pub data Overhaul { hours: Size, parts: Size }
+
+pub table overhaul(unit: Unit) -> Overhaul {
+  :agnes  => Overhaul { hours: 6, parts: 8000 }
+  :bertha => Overhaul { hours: 5, parts: 5000 }
+  :diesel => Overhaul { hours: 3, parts: 4000 }
+}
+
+// A breakdown takes half as long again to mend, and twice the parts.
+pub fn estimate(machine: Machine) -> Overhaul {
+  usual = overhaul(machine.unit)
+  if machine.is_broken {
+    Overhaul { hours: usual.hours * 3 / 2, parts: usual.parts * 2 }
+  } else {
+    usual
+  }
+}
+
+// An hour of a repair. `parts` is what was paid in that hour.
+pub data Shift { unit: Unit, is_first: Bool, hours_left: Size, parts: Size }
+
+// Returns the crew's work in the hour after `previous`. They finish one job before they take
+// apart the machine that's `due`.
+pub fn next_shift(previous: Shift?, due: Unit?, edit machines: [Machine; unit_count]) -> Shift? {
+  if previous is some(shift) and shift.hours_left > 0 {
+    return Shift { ..shift, is_first: false, hours_left: shift.hours_left - 1, parts: 0 }
+  }
+
+  unit = try due
+  edit machine = machines[Int(unit)]
+  job = estimate(machine)
+  machine.break_down()
+  Shift { unit, is_first: true, hours_left: job.hours - 1, parts: job.parts }
+}
+
+// After the last shift of a job, the machine is as good as new, and cold.
+pub fn end_shift(shift: Shift, edit machines: [Machine; unit_count]) {
+  if shift.hours_left > 0 { return }
+  edit machine = machines[Int(shift.unit)]
+  machine = Machine.cold(machine.unit)
+}
