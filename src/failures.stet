@@ -28,6 +28,7 @@ pub fn tolerance(machine: Machine) -> Size {
 // the others, and each one that trips adds its own output to the jolt.
 pub fn strike(edit machines: [Machine; unit_count], luck: Luck, cushion: Size) -> List<Failure> {
   claim every at in 0..unit_count { is_same_or_stopped(old machines[at], machines[at]) }
+  claim if result.is_empty() { machines == old machines }
 
   var failures = List<Failure>(), jolt = -cushion
   for at in 0..unit_count {

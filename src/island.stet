@@ -60,6 +60,12 @@ spec fn is_within_limits(before: Machine, after: Machine, output: Int, fuel: Int
         and before.output - unit.ramp <= output <= max(unit.least, before.output + unit.ramp)))
 }
 
+// The most that a machine which made `output` this hour could have made.
+spec fn utmost(before: Machine, output: Int) -> Int {
+  unit = before.unit
+  if output == 0 { 0 } else { min(unit.most, max(unit.least, before.output + unit.ramp)) }
+}
+
 pub fn Island.run_hour(edit self, hour: Hour, sky: Sky, luck: Luck, orders: Orders) -> Report {
   // Energy supplied equals energy used, stored or lost.
   claim grid.is_balanced(result.flow)
@@ -75,6 +81,19 @@ pub fn Island.run_hour(edit self, hour: Hour, sky: Sky, luck: Luck, orders: Orde
   // Neighborhoods are cut in the player's order, and only until the rest can be served.
   claim cuts.follows_order(orders.cut_order, result.is_dark)
   claim cuts.stops_in_time(orders.cut_order, result.demands, result.is_dark, result.limit)
+
+  // Nobody is cut while there's power to spare: the limit counts all that the wind, the battery and
+  // the running machines could give, and only a failure or the crew stops a warm machine that's
+  // lit.
+  claim result.limit
+    == sky.wind_power()
+      + min(old @charge, grid.battery_rate)
+      + range_list(0, unit_count).sum(at => utmost(old @machines[at], result.flow.outputs[at]))
+  claim if result.failures.is_empty() and result.shift is none {
+    every at in 0..unit_count {
+      if orders.is_lit[at] and (old @machines[at]).is_warm() { result.flow.outputs[at] > 0 }
+    }
+  }
 
   @shift = crew.next_shift(@shift, orders.repair, edit @machines)
   for at in 0..unit_count {
