@@ -1,0 +1,54 @@
+// The player's schedule. It stays in force from day to day until it's changed.
+import arrays
+import ./cuts { CutOrder }
+import ./island { Orders }
+import ./machines { Unit, unit_count }
+import ./town { Hour }
+
+// Whether something is on in each hour of the day.
+pub type Timetable = [Bool; 24]
+
+pub const all_day: Timetable = [true; 24]
+pub const no_hours: Timetable = [false; 24]
+
+pub data Plan {
+  is_lit: [Timetable; unit_count],
+  is_charging: Timetable,
+  cut_order: CutOrder,
+  repairs: [Hour?; unit_count],  // The hour from which each machine waits for the crew.
+}
+
+// The plan that the last keeper left behind.
+pub fn Plan.new() -> Plan {
+  Plan {
+    is_lit: [all_day, no_hours, no_hours],
+    is_charging: no_hours,
+    cut_order: CutOrder.standard(),
+    repairs: [none; unit_count],
+  }
+}
+
+// The machine that has waited longest for the crew.
+fn Plan.repair_due(self, hour: Hour) -> Unit? {
+  Unit.all
+    .filter(unit => @repairs[Int(unit)] is some(from) and from <= hour)
+    .min_by(unit => @repairs[Int(unit)] else panic("only booked machines are left"))
+}
+
+pub fn Plan.orders(self, hour: Hour) -> Orders {
+  claim result.cut_order == @cut_order
+
+  Orders {
+    is_lit: arrays.map(@is_lit, timetable => timetable[hour]),
+    is_charging: @is_charging[hour],
+    cut_order: @cut_order,
+    repair: @repair_due(hour),
+  }
+}
+
+// A repair that the crew didn't get to is due first thing.
+pub fn Plan.pass_midnight(edit self) {
+  for edit repair in @repairs {
+    if repair is not none { repair = 0 }
+  }
+}

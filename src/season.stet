@@ -1,0 +1,106 @@
+// A whole game: the days until the supply ship comes, and the money and goodwill to get there.
+import arrays
+import random
+import ./books { Books }
+import ./failures { Luck }
+import ./island { Island, Report }
+import ./plan { Plan }
+import ./town { Hour, Place }
+import ./weather { DayWeather, Sky }
+
+pub const days = 14
+const starting_cash = 20_000
+
+pub type Ending = ship_came | bankrupt | out_of_patience(Place)
+
+// An hour in the log, with the island before and after it.
+pub data Entry { report: Report, books: Books, before: Island, after: Island }
+
+pub type Season {
+  weather: List<DayWeather>,  // This is private, so that the player is only shown the forecast.
+  dice: random.Rng,
+  pub plan: Plan,
+  pub readonly island: Island,
+  pub readonly cash: Int,
+  pub readonly log: List<Entry>,  // Every hour so far.
+}
+  // The money changes only by what's in the log.
+  claim @cash
+    == starting_cash + @log.sum(entry => {
+      entry.books.sales - entry.books.fuel - entry.books.parts - entry.books.wages
+    })
+
+pub fn Season.new(seed: Int) -> Season {
+  var rng = random.stream(seed, 0)
+  Season {
+    weather: weather.winter(edit rng, days),
+    dice: random.stream(seed, 1),
+    plan: Plan(),
+    island: Island(),
+    cash: starting_cash,
+    log: [],
+  }
+}
+
+// Days count from 0.
+pub fn Season.day(self) -> Size { @log.size / 24 }
+
+// The next hour to be played.
+pub fn Season.hour(self) -> Hour { @log.size % 24 }
+
+pub fn Season.forecast(self, day: Size) -> [Sky; 24] { @weather[day].forecast }
+
+// The hours of a day that have been played.
+pub fn Season.entries(self, day: Size) -> [Entry] { @log[day * 24..].first_items(24) }
+
+pub fn Season.ending(self) -> Ending? {
+  if @island.neighborhoods.first_where(each => each.patience == 0) is some(angry) {
+    return :out_of_patience(angry.place)
+  }
+
+  if @hour() == 0 and @cash < 0 { return :bankrupt }
+  if @day() >= days { :ship_came } else { none }
+}
+
+fn follow_plan(edit island: Island, edit plan: Plan, hour: Hour, sky: Sky, luck: Luck) -> Entry {
+  before = copy island
+  report = island.run_hour(hour, sky, luck, plan.orders(hour))
+  if report.shift is some(shift) and shift.is_first { plan.repairs[Int(shift.unit)] = none }
+  if hour == 23 { plan.pass_midnight() }
+  Entry { books: Books.of(report), report, before, after: island }
+}
+
+fn Season.play_hour(edit self) {
+  hour = @hour()
+  sky = @weather[@day()].actual[hour]
+
+  // Every machine rolls in every hour, so that a seed's luck doesn't depend on the plan.
+  luck: Luck = arrays.filled_by(_ => @dice.below(failures.roll_count))
+  entry = follow_plan(edit @island, edit @plan, hour, sky, luck)
+  @cash += entry.books.profit()
+  @log.push(entry)
+}
+
+// Plays until midnight, a breakdown or the end of the game.
+pub fn Season.play(edit self) {
+  require @ending() is none
+
+  loop {
+    @play_hour()
+    has_failed = not @log[@log.size - 1].report.failures.is_empty()
+    if has_failed or @hour() == 0 or @ending() is not none { return }
+  }
+}
+
+// The rest of today, as it would go if the forecast were right and nothing broke.
+pub fn Season.preview(self) -> List<Entry> {
+  require @ending() is none
+
+  var island = copy @island, plan = copy @plan, entries = List<Entry>()
+  forecast = @forecast(@day())
+  for hour in @hour()..24 {
+    entries.push(follow_plan(edit island, edit plan, hour, forecast[hour], failures.good_luck))
+  }
+
+  entries
+}
