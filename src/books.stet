@@ -3,7 +3,7 @@ import ./island { Report }
 import ./machines { Unit }
 
 pub const tariff = 2  // For each kWh that the town uses.
-pub const hourly_wages = 800
+pub const hourly_wages = 1100
 
 pub data Books { sales: Size, fuel: Size, parts: Size, wages: Size }
 

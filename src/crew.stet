@@ -5,16 +5,16 @@ import ./machines { Machine, Unit, unit_count }
 pub data Overhaul { hours: Size, parts: Size }
 
 pub table overhaul(unit: Unit) -> Overhaul {
-  :agnes  => Overhaul { hours: 6, parts: 8000 }
-  :bertha => Overhaul { hours: 5, parts: 5000 }
-  :diesel => Overhaul { hours: 3, parts: 4000 }
+  :agnes  => Overhaul { hours: 4, parts: 4000 }
+  :bertha => Overhaul { hours: 3, parts: 3000 }
+  :diesel => Overhaul { hours: 2, parts: 2000 }
 }
 
-// A breakdown takes half as long again to mend, and twice the parts.
+// A breakdown takes twice as long to mend, and five times the parts.
 pub fn estimate(machine: Machine) -> Overhaul {
   usual = overhaul(machine.unit)
   if machine.is_broken {
-    Overhaul { hours: usual.hours * 3 / 2, parts: usual.parts * 2 }
+    Overhaul { hours: usual.hours * 2, parts: usual.parts * 5 }
   } else {
     usual
   }

@@ -11,7 +11,7 @@ pub const good_luck: Luck = [roll_count - 1; unit_count]
 pub type Failure = broke_down(unit: Unit, lost: Size) | tripped(unit: Unit, lost: Size, jolt: Size)
 
 // The number of rolls on which a running machine breaks down.
-pub fn bad_rolls(wear: Wear) -> Size { wear * wear / 400 }
+pub fn bad_rolls(wear: Wear) -> Size { wear * wear * wear / 200_000 }
 
 // The largest jolt in kW that a machine rides out. Wear takes away up to half.
 pub fn tolerance(machine: Machine) -> Size {

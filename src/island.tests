@@ -45,22 +45,22 @@ fn repairing(unit: Unit) -> Orders { Orders { ..firing(Unit.all), repair: unit }
 test "an overhaul stops a machine, and leaves it new and cold" {
   var island = Island()
   first = island.run_hour(0, calm, failures.good_luck, repairing(:agnes))
-  expect first.shift == Shift { unit: :agnes, is_first: true, hours_left: 5, parts: 8000 }
+  expect first.shift == Shift { unit: :agnes, is_first: true, hours_left: 3, parts: 4000 }
   expect first.flow.outputs[0] == 0
-  for hour in 1..6 {
+  for hour in 1..4 {
     report = island.run_hour(hour, calm, failures.good_luck, firing(Unit.all))
     expect report.fuel[0] == 0 and report.shift?.parts == 0
   }
 
   expect island.machines[0] == Machine.cold(:agnes)
-  expect island.run_hour(6, calm, failures.good_luck, firing(Unit.all)).shift is none
+  expect island.run_hour(4, calm, failures.good_luck, firing(Unit.all)).shift is none
 }
 
 test "a breakdown takes longer and costs more to mend" {
   var island = Island()
   _ = island.run_hour(0, calm, [0, 0, 0], firing([:agnes]))
   expect island.run_hour(1, calm, failures.good_luck, repairing(:agnes)).shift
-    == Shift { unit: :agnes, is_first: true, hours_left: 8, parts: 16000 }
+    == Shift { unit: :agnes, is_first: true, hours_left: 7, parts: 20_000 }
 }
 
 test "the crew does one job at a time" {
@@ -70,5 +70,5 @@ test "the crew does one job at a time" {
     island.run_hour(at + 1, calm, failures.good_luck, repairing(:bertha)).shift?.unit
   })
 
-  expect jobs == [:diesel, :diesel, :bertha]
+  expect jobs == [:diesel, :bertha, :bertha]
 }

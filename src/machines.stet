@@ -3,7 +3,7 @@
 // Prices are in crowns for each kilogram or liter.
 pub table Fuel | measure: Str | price: Size {
   coal         | "kg"         | 2
-  oil          | "L"          | 9
+  oil          | "L"          | 8
 }
 
 // The generators, in the order that they're loaded, which is cheapest first. `warm_up` is in hours.

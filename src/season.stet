@@ -9,7 +9,7 @@ import ./town { Hour, Place }
 import ./weather { DayWeather, Sky }
 
 pub const days = 14
-const starting_cash = 20_000
+const starting_cash = 40_000
 
 pub type Ending = ship_came | bankrupt | out_of_patience(Place)
 

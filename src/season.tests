@@ -32,8 +32,8 @@ test "an hour's books" {
   season.play_hour()
   entry = season.log[0]
   expect entry.books
-    == Books { sales: 2 * entry.report.flow.used, fuel: 130 * 2 + 20 * 9, parts: 8000, wages: 800 }
-  expect season.cash == 20_000 + entry.books.sales - 9240
+    == Books { sales: 2 * entry.report.flow.used, fuel: 130 * 2 + 20 * 8, parts: 4000, wages: 1100 }
+  expect season.cash == 40_000 + entry.books.sales - 5520
 }
 
 test "a station that's left cold loses the town's patience" {
@@ -65,7 +65,7 @@ test "repairs wait their turn, even past midnight, and are done once" {
   var season = flat_out(1)
   season.plan.repairs = [none, 23, 22]
   for _ in 0..72 { season.play_hour() }
-  expect repairs_begun(season) == [(22, :diesel), (25, :bertha)]
+  expect repairs_begun(season) == [(22, :diesel), (24, :bertha)]
 }
 
 test "the preview uses the forecast, and the day uses the real weather" (seed: Int) {

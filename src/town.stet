@@ -20,7 +20,7 @@ pub const place_count = 5
 
 const heating_below = 14        // Degrees Celsius.
 const rebound_per_blackout = 5  // People buy another heater, and turn the freezer down.
-const hours_to_forgive = 6
+const hours_to_forgive = 12
 
 pub fn Place.is_busy(self, hour: Hour) -> Bool { @opens <= hour < @closes }
 

@@ -36,8 +36,8 @@ test "a cut costs twice the patience in busy hours, down to nothing" {
 test "patience comes back slowly, once a place has caught up" {
   var market = Neighborhood(:market)
   for hour in 0..24 { market.spend_lit_hour(hour) }
-  expect market.patience == 64
-  market.spend_dark_hour(4)
-  market.spend_lit_hour(5)
   expect market.patience == 62
+  market.spend_dark_hour(10)
+  market.spend_lit_hour(11)
+  expect market.patience == 58
 }
