@@ -83,3 +83,77 @@ test "the preview is exact when the forecast is" {
   season.play()
   expect season.log == expected
 }
+
+type Move =
+  | fire(Unit, Hour, Hour, Bool)
+  | charge(Hour, Bool)
+  | cut_first(Place)
+  | repair(Unit, Hour)
+  | go
+
+// The warm-up, least, most and ramp of each machine, as README.md gives them.
+const ratings = [(5, 450, 1200, 200), (3, 250, 750, 250), (1, 100, 600, 600)]
+
+// Checks the latest hour from the log alone, as a suspicious player would.
+fn audit(log: [Entry], order: [Place]) {
+  now = log.size - 1
+  entry = log[now]
+  report = entry.report
+  flow = report.flow
+  used = order.sum(place => if report.is_dark[Int(place)] { 0 } else { report.demands[Int(place)] })
+  expect flow.supplied() == used + flow.stored + flow.lost()
+  expect entry.after.charge
+    == 1200 + log.sum(each => each.report.flow.stored - each.report.flow.drawn)
+
+  var possible = flow.wind + min(entry.before.charge, 600)
+  for at, (warm_up, least, most, ramp) in ratings {
+    output = flow.outputs[at]
+    if output == 0 { continue }
+    expect at == 0 or now >= warm_up  // Only Agnes is warm when the season opens.
+    expect log.last_items(warm_up + 1).all(each => each.report.fuel[at] > 0)
+    previous = if now == 0 { least } else { log[now - 1].report.flow.outputs[at] }
+    expect least <= output <= most
+    expect if previous == 0 {
+      output <= max(least, ramp)
+    } else {
+      (output - previous).abs() <= ramp
+    }
+
+    possible += min(most, max(least, previous + ramp))
+  }
+
+  var dark = 0
+  while order[dark..].sum(place => report.demands[Int(place)]) > possible { dark += 1 }
+  for rank, place in order {
+    expect report.is_dark[Int(place)] == (rank < dark)
+    if now > 0 and log[now - 1].report.is_dark[Int(place)] {
+      expect report.demands[Int(place)] > place.usual_demand(report.hour, report.sky.temperature)
+    }
+  }
+}
+
+fn play_audited(edit season: Season, hours: Size) {
+  for _ in 0..hours {
+    if season.day() == days { return }
+    season.play_hour()
+    audit(season.log, season.plan.cut_order.places)
+  }
+}
+
+// This plays on after a game is lost, to reach worn machines and very hungry neighborhoods.
+test "every hour of any season keeps the rules" (seed: Int, moves: List<Move>) {
+  var season = flat_out(seed)
+  for move in moves {
+    match move {
+      :fire(unit, a, b, is_on) => for hour in min(a, b)..=max(a, b) {
+        season.plan.is_lit[Int(unit)][hour] = is_on
+      }
+      :charge(hour, is_on) => season.plan.is_charging[hour] = is_on
+      :cut_first(place) => season.plan.cut_order = season.plan.cut_order.with_first(place)
+      :repair(unit, hour) => season.plan.repairs[Int(unit)] = hour
+      :go => play_audited(edit season, 17)
+    }
+  }
+
+  play_audited(edit season, days * 24)
+}
