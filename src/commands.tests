@@ -1,0 +1,38 @@
+fn during(hours: [Int]) -> Timetable {
+  var timetable = no_hours
+  for hour in hours { timetable[hour] = true }
+  timetable
+}
+
+test "a span stops before its second hour, and may cross midnight" {
+  expect parse("fire agnes 6-9") == :fire(:agnes, during([6, 7, 8]))
+  expect parse("charge 22-2") == :charge(during([22, 23, 0, 1]))
+  expect parse(each("charge 22-24", "charge 22-0")) == :charge(during([22, 23]))
+  expect parse("charge 1-3, 2-4 10-11") == :charge(during([1, 2, 3, 10]))
+  expect parse(each("charge all", "charge 0-24")) == :charge(all_day)
+}
+
+test "names can be short, and in either case" {
+  expect parse("  FIRE b off ") == :fire(:bertha, no_hours)
+  expect parse("cut Terr h") == :cut([:terraces, :harbor])
+  expect parse("repair d") == :repair(:diesel, none)
+  expect parse("repair d 23") == :repair(:diesel, 23)
+  expect parse("repair d off") == :cancel_repair(:diesel)
+}
+
+test "each mistake is named" {
+  hours = each("", "6", "6-", "-6", "6-6", "24-3", "3-25", "all 1-2", "1-99999999999999999999999")
+  expect parse("charge {hours}") fails :bad_hours
+  expect parse(each("fire", "repair", "fire wind all")) fails :unknown_unit
+  expect parse(each("cut", "cut moon")) fails :unknown_place
+  expect parse("cut farms f") fails :repeated_place
+  expect parse(each("repair a 24", "repair a 1 2")) fails :bad_repair
+  expect parse("log one") fails :bad_day
+  expect parse(each("dance", "go on")) fails :unknown_command
+}
+
+expect timetable_text(during([0, 1, 5, 23])) == "5-6 23-2"
+
+test "any timetable reads back as it's shown" (timetable: Timetable) {
+  expect parse("charge {timetable_text(timetable)}") == :charge(timetable)
+}
