@@ -2,6 +2,7 @@
 import arrays
 import random
 import ./books { Books }
+import ./cuts { CutOrder }
 import ./failures { Luck }
 import ./island { Island, Report }
 import ./plan { Plan }
@@ -14,7 +15,7 @@ const starting_cash = 40_000
 pub type Ending = ship_came | bankrupt | out_of_patience(Place)
 
 // An hour in the log, with the island before and after it.
-pub data Entry { report: Report, books: Books, before: Island, after: Island }
+pub data Entry { report: Report, books: Books, cut_order: CutOrder, before: Island, after: Island }
 
 pub type Season {
   weather: List<DayWeather>,  // This is private, so that the player is only shown the forecast.
@@ -67,7 +68,7 @@ fn follow_plan(edit island: Island, edit plan: Plan, hour: Hour, sky: Sky, luck:
   report = island.run_hour(hour, sky, luck, plan.orders(hour))
   if report.shift is some(shift) and shift.is_first { plan.repairs[Int(shift.unit)] = none }
   if hour == 23 { plan.pass_midnight() }
-  Entry { books: Books.of(report), report, before, after: island }
+  Entry { books: Books.of(report), report, cut_order: plan.cut_order, before, after: island }
 }
 
 fn Season.play_hour(edit self) {

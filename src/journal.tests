@@ -1,0 +1,80 @@
+import ./books { Books }
+import ./cuts { CutOrder }
+import ./failures { Luck, good_luck }
+import ./island { Island, Orders }
+
+const calm = Sky { wind_speed: 0, temperature: 4 }
+const breezy = Sky { wind_speed: 150, temperature: 4 }
+const gale = Sky { wind_speed: 250, temperature: 4 }
+
+fn firing(is_lit: [Bool; 3], repair: Unit? = none) -> Orders {
+  Orders { is_lit, is_charging: false, cut_order: CutOrder.standard(), repair }
+}
+
+fn played(script: [(Sky, Luck, Orders)]) -> List<Entry> {
+  var island = Island(), entries = List<Entry>()
+  for hour, (sky, luck, orders) in script {
+    before = copy island
+    report = island.run_hour(hour, sky, luck, orders)
+    entries.push(Entry {
+      books: Books.of(report),
+      report,
+      cut_order: orders.cut_order,
+      before,
+      after: island,
+    })
+  }
+
+  entries
+}
+
+fn bad_night() -> List<Entry> {
+  played([
+    (calm, good_luck, firing([true, false, true])),
+    (calm, good_luck, firing([true, false, true])),
+    (calm, good_luck, firing([true, false, true])),
+    (calm, good_luck, firing([true, false, false])),
+    (calm, good_luck, firing([true, true, true])),
+    (calm, good_luck, firing([true, true, true])),
+    (gale, [0, 99_999, 99_999], firing([true, true, true])),
+    (breezy, good_luck, firing([true, true, true], :agnes)),
+    (breezy, good_luck, firing([true, true, true])),
+  ])
+}
+
+test "the log explains a bad night" {
+  expect hours(bad_night(), [breezy; 24]).join("\n") == """
+    hr  °C  need used spare wind  Agnes Bertha Diesel batt level lost coal oil mood
+    00   4  1070 1070   180    0    650      - warmup -420   780    -  453  20   60
+    01   4  1070 1070   980    0    850      -    220    -   780    -  543  82   60
+    02   4  1070 1070  1180    0    970      -    100    -   780    -  597  48   60
+    03   4  1070 1070   700    0   1070      -      -    -   780    -  642   -   60
+    04   4  1070 1070   730    0   1070 warmup warmup    -   780    -  772  20   60
+    05   4  1470 1470   930    0   1200 warmup    270    -   780    -  830  96   60
+    06   4  1470  530  -870 gale BROKEN warmup warmup -530   250    -  130  20   54
+         Agnes BROKE DOWN while making 1200 kW.
+         A jolt of 600 kW TRIPPED Diesel: 270 kW more is gone.
+         CUT (patience left): Market 58, Farms 54, Harbor 54.
+         Why: a gale has stopped the turbines; Agnes is broken; Bertha is warming
+           up; Diesel is warming up.
+    07   4  1920 1920    80  900 repair    250    600 -170    80    -  280 188   54
+         The crew starts on Agnes. Parts cost 20,000.
+         Back on, and hungry: Harbor (+60% for 1 h), Market (+25% for 1 h), Farms
+           (+40% for 1 h).
+    08   4  1510 1510   570  900 repair    500    110    -    80    -  430  51   54
+    """
+}
+
+test "the totals add up the hours" {
+  expect totals(bad_night()).join("\n") == """
+    Energy  10,780 kWh supplied = 10,780 used + 0 stored + 0 lost
+    Fuel    4,677 kg of coal and 525 L of oil
+    Money   21,560 sales - 13,554 fuel - 20,000 parts - 9,900 wages = -21,894
+    """
+}
+
+test "an outage's causes are given again only when they change" {
+  entries = played(List.filled(4, (calm, good_luck, firing([false, false, false]))))
+  text = hours(entries, [breezy; 24]).join("\n")
+  expect text.count("CUT") == 4 and text.count("Why: there's less wind than forecast") == 3
+}
