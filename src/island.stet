@@ -48,6 +48,9 @@ pub data Report {
   shift: Shift?,
 }
 
+// This is negative when supply fell short.
+pub fn Report.spare(self) -> Int { @limit - @demands.sum() }
+
 // A machine's hour obeys its specifications, and it only gets warmer by burning fuel.
 spec fn is_within_limits(before: Machine, after: Machine, output: Int, fuel: Int) -> Bool {
   unit = before.unit

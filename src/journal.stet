@@ -34,6 +34,10 @@ pub fn signed(number: Int) -> Text {
   if number > 0 { "+{number.with_commas()}" } else { number.with_commas() }
 }
 
+pub fn wind_text(sky: Sky) -> Text {
+  if sky.is_stormy() { "gale" } else { "{sky.wind_power()}" }
+}
+
 fn dash_if_zero(number: Int, text: Str) -> Text {
   if number == 0 { "-" } else { text }
 }
@@ -73,8 +77,8 @@ fn hour_row(entry: Entry) -> Text {
     "{report.sky.temperature}",
     "{report.demands.sum()}",
     "{flow.used}",
-    "{report.limit - report.demands.sum()}",
-    if report.sky.is_stormy() { "gale" } else { "{flow.wind}" },
+    "{report.spare()}",
+    wind_text(report.sky),
     machine_cell(entry, :agnes),
     machine_cell(entry, :bertha),
     machine_cell(entry, :diesel),

@@ -5,6 +5,7 @@ import ./books { Books }
 import ./cuts { CutOrder }
 import ./failures { Luck }
 import ./island { Island, Report }
+import ./machines { Unit }
 import ./plan { Plan }
 import ./town { Hour, Place }
 import ./weather { DayWeather, Sky }
@@ -53,6 +54,10 @@ pub fn Season.forecast(self, day: Size) -> [Sky; 24] { @weather[day].forecast }
 
 // The hours of a day that have been played.
 pub fn Season.entries(self, day: Size) -> [Entry] { @log[day * 24..].first_items(24) }
+
+pub fn Season.is_in_repair(self, unit: Unit) -> Bool {
+  @island.shift is some(shift) and shift.unit == unit and shift.hours_left > 0
+}
 
 pub fn Season.ending(self) -> Ending? {
   if @island.neighborhoods.first_where(each => each.patience == 0) is some(angry) {

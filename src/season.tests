@@ -1,4 +1,3 @@
-import ./machines { Unit }
 import ./plan { all_day, no_hours }
 
 fn flat_out(seed: Int) -> Season {

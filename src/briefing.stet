@@ -1,0 +1,159 @@
+// What the player is told before and after a day: the state of things, the forecast and the
+// verdict.
+import unicode
+import ./commands { timetable_text }
+import ./crew
+import ./failures
+import ./grid
+import ./journal
+import ./machines { Machine }
+import ./plan { Timetable }
+import ./season { Ending, Entry, Season }
+import ./town { Neighborhood }
+
+fn machine_state(game: Season, machine: Machine) -> Text {
+  if game.is_in_repair(machine.unit) and game.island.shift is some(shift) {
+    return "in repair for {shift.hours_left} h"
+  }
+
+  if machine.is_broken { return "BROKEN" }
+  if machine.output > 0 { return "making {machine.output} kW" }
+  if not machine.is_lit { return "cold" }
+  if machine.is_warm() { "warm" } else { "warm in {machine.unit.warm_up - machine.warmth} h" }
+}
+
+// The chance of a breakdown in 24 hours of running, at today's wear.
+fn daily_risk(machine: Machine) -> Text {
+  hourly = F64(failures.bad_rolls(machine.wear)) / F64(failures.roll_count)
+  "{(100.0 * (1.0 - (1.0 - hourly).powi(24))).to_fixed(0)}%"
+}
+
+fn repair_cell(game: Season, machine: Machine) -> Text {
+  if game.is_in_repair(machine.unit) { return "under way" }
+  job = crew.estimate(machine)
+  booking = if game.plan.repairs[Int(machine.unit)] is some(hour) {
+    ", booked at {hour}"
+  } else {
+    ""
+  }
+
+  "{job.hours} h, {job.parts.with_commas()}{booking}"
+}
+
+fn station(game: Season) -> Text {
+  var rows: List<List<Text>> = [["Machine", "state", "wear", "risk/day", "fire", "repair"]]
+  for at, machine in game.island.machines {
+    rows.push([
+      machine.unit.title,
+      machine_state(game, machine),
+      "{machine.wear / 10}%",
+      daily_risk(machine),
+      timetable_text(game.plan.is_lit[at]),
+      repair_cell(game, machine),
+    ])
+  }
+
+  unicode.format_table(rows, [:left, :left, :right, :right])
+    + "Battery  {game.island.charge} of {grid.battery_capacity} kWh, "
+    + "charge {timetable_text(game.plan.is_charging)}\n"
+}
+
+fn appetite(neighborhood: Neighborhood) -> Text {
+  if neighborhood.hours_behind == 0 { return "" }
+  "+{neighborhood.hunger()}% for {neighborhood.hours_behind} h"
+}
+
+fn neighborhoods(game: Season) -> Text {
+  var rows: List<List<Text>> = [["Cut order", "patience", "", "busy", "blackouts", "catching up"]]
+  for rank, place in game.plan.cut_order.places {
+    neighborhood = game.island.neighborhoods[Int(place)]
+    rows.push([
+      "{rank + 1} {place.title}",
+      "#".repeat(neighborhood.patience.ceil_div(10)).pad_end(10, '.'),
+      "{neighborhood.patience}",
+      "{place.opens}-{place.closes}",
+      "{neighborhood.blackouts}",
+      appetite(neighborhood),
+    ])
+  }
+
+  unicode.format_table(rows, [:left, :left, :right, :right, :right])
+}
+
+// Today and tomorrow, in steps of three hours.
+fn forecast(game: Season) -> Text {
+  hours = List.filled_by(8, step => step * 3)
+  var rows: List<List<Text>> = [["Forecast", ""] + hours.map(hour => hour.zero_pad(2))]
+  for day in game.day()..min(game.day() + 2, season.days) {
+    skies = hours.map(hour => game.forecast(day)[hour])
+    rows.push(["Day {day + 1}", "wind kW"] + skies.map(sky => journal.wind_text(sky)))
+    rows.push(["", "°C"] + skies.map(sky => "{sky.temperature}"))
+  }
+
+  unicode.format_table(rows, List.filled_by(10, at => if at < 2 { :left } else { :right }))
+}
+
+fn hours_where(entries: [Entry], holds: fn(Entry) -> Bool) -> Timetable {
+  var timetable = plan.no_hours
+  for entry in entries { timetable[entry.report.hour] = holds(entry) }
+  timetable
+}
+
+// How the plan would do over the rest of today.
+pub fn outlook(game: Season) -> Text {
+  entries = game.preview()
+  dark = hours_where(entries, entry => entry.report.is_dark.has(true))
+  profit = entries.sum(entry => entry.books.profit())
+  tightest = entries.min_by(entry => entry.report.spare()) else panic("a day has an hour left")
+  supply = if dark == plan.no_hours {
+    "no cuts, {tightest.report.spare()} kW to spare at {tightest.report.hour.zero_pad(2)}:00"
+  } else if dark == plan.all_day {
+    "CUTS all day"
+  } else {
+    "CUTS at {timetable_text(dark)}"
+  }
+
+  "If the forecast holds: {supply}; {journal.signed(profit)} crowns."
+    + warning(entries, game.cash + profit)
+}
+
+// A line on the first way that these hours would lose the game, if there is one.
+fn warning(entries: [Entry], closing_cash: Int) -> Text {
+  for entry in entries {
+    if entry.after.neighborhoods.first_where(each => each.patience == 0) is some(angry) {
+      hour = entry.report.hour.zero_pad(2)
+      return "\nThe {angry.place.title} would run OUT OF PATIENCE at {hour}:00."
+    }
+  }
+
+  if closing_cash < 0 { "\nYou would be BANKRUPT at midnight." } else { "" }
+}
+
+pub fn status(game: Season) -> Text {
+  title = "=== Day {game.day() + 1} of {season.days}, {game.hour().zero_pad(2)}:00. "
+    + "Cash: {game.cash.with_commas()} crowns ==="
+  [title, station(game), neighborhoods(game), forecast(game), outlook(game)].join("\n")
+}
+
+// What the island makes of a keeper, by the neighborhoods' average patience.
+table reputation(patience: Int) -> Str {
+  70..=100 => "They name the new boiler after you."
+  55..=69  => "They stand you a drink, and ask you to stay on."
+  35..=54  => "They grumble, but nobody else wants the job."
+  else     => "They help you carry your bags aboard."
+}
+
+pub fn verdict(game: Season, ending: Ending) -> Text {
+  patience = game.island.neighborhoods.sum(each => each.patience) / town.place_count
+  story = match ending {
+    :ship_came => "YOU WIN. The supply ship rounds the point, and the island is still lit.\n"
+      + reputation(patience)
+    :bankrupt => "YOU LOSE. The cash box is empty, and the stokers walk out."
+    :out_of_patience(place) =>
+      "YOU LOSE. The {place.title} ran out of patience, and the council " + "takes your keys."
+  }
+
+  dark_hours = game.log.count(entry => entry.report.is_dark.has(true))
+  "{story}\nCuts in {dark_hours} of {game.log.size} hours. "
+    + "Average patience: {patience}. Cash: {game.cash.with_commas()} crowns."
+}

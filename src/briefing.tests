@@ -1,0 +1,50 @@
+test "the morning after a neglected day" {
+  var game = Season(1)
+  game.plan.repairs = [22, none, 23]
+  game.play()
+  expect status(game) == """
+    === Day 2 of 14, 00:00. Cash: 38,052 crowns ===
+    Machine  state              wear  risk/day  fire  repair
+    Agnes    in repair for 2 h   41%        8%  all   under way
+    Bertha   cold                20%        1%  off   3 h, 3,000
+    Diesel   cold                25%        2%  off   2 h, 2,000, booked at 0
+    Battery  32 of 2400 kWh, charge off
+
+    Cut order   patience         busy  blackouts  catching up
+    1 Market    ###.......  24   9-19          3  +35% for 7 h
+    2 Farms     ######....  52    5-9          1  +40% for 3 h
+    3 Harbor    ######....  55   5-14          1  +60% for 2 h
+    4 Terraces  ######....  53  16-22          1  +50% for 2 h
+    5 Clinic    ######....  53   8-18          1
+
+    Forecast             00   03   06   09   12   15   18   21
+    Day 2     wind kW     0    0    7   53  106  177  900  900
+              °C          2    2    3    4    8   10    9    8
+    Day 3     wind kW  gale  900  900  513  245   75   93  225
+              °C          6    6    6    6    7    6    3    3
+
+    If the forecast holds: CUTS at 0-19; -10,458 crowns.
+    The Clinic would run OUT OF PATIENCE at 06:00.
+    """
+}
+
+test "a sound plan's outlook names its tightest hour" {
+  var game = Season(1)
+  game.plan.is_lit = [plan.all_day; 3]
+  expect outlook(game).starts_with("If the forecast holds: no cuts, ")
+  expect outlook(game).contains(" kW to spare at 00:00; ")
+}
+
+test "the outlook warns of bankruptcy" {
+  game = Season(1)
+  hours = game.preview().first_items(1)
+  expect warning(hours, 0) == ""
+  expect warning(hours, -1) == "\nYou would be BANKRUPT at midnight."
+}
+
+test "each ending has its verdict" {
+  game = Season(1)
+  expect verdict(game, :ship_came).contains("still lit.\nThey stand you a drink")
+  expect verdict(game, :bankrupt).starts_with("YOU LOSE. The cash box is empty")
+  expect verdict(game, :out_of_patience(:farms)).starts_with("YOU LOSE. The Farms ran out")
+}
