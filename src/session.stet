@@ -1,0 +1,104 @@
+// Carries out the player's commands, and words the replies.
+import ./briefing
+import ./commands { Command, timetable_text }
+import ./crew
+import ./journal
+import ./machines { Unit }
+import ./manual
+import ./season { Entry, Season }
+import ./town { Hour }
+
+pub data Reply { text: Text, is_last: Bool = false }
+
+pub fn respond(edit game: Season, line: Str) -> Reply {
+  require game.ending() is none
+
+  command = commands.parse(line) catch mistake { return Reply { text: mistake.message } }
+  text = obey(edit game, command)
+  Reply { text, is_last: command is :quit or game.ending() is not none }
+}
+
+fn obey(edit game: Season, command: Command) -> Text {
+  // Only 'go' moves the game on, and looking leaves the plan alone too.
+  claim if command is not :go { game.log == old game.log and game.island == old game.island }
+  claim if command is :plan | :status | :log(_) | :rules | :help { identical(game, old game) }
+
+  match command {
+    :fire(unit, timetable) => {
+      game.plan.is_lit[Int(unit)] = timetable
+      with_outlook(game, "Firing hours for {unit.title}: {timetable_text(timetable)}.")
+    }
+    :charge(timetable) => {
+      game.plan.is_charging = timetable
+      with_outlook(game, "Charging hours: {timetable_text(timetable)}.")
+    }
+    :repair(unit, hour) => book_repair(edit game, unit, hour else game.hour())
+    :cancel_repair(unit) => {
+      if game.is_in_repair(unit) {
+        return "{unit.title} is in pieces, so the crew has to finish."
+      }
+
+      game.plan.repairs[Int(unit)] = none
+      with_outlook(game, "No repair is booked for {unit.title}.")
+    }
+    :cut(places) => {
+      for place in reverse places { game.plan.cut_order = game.plan.cut_order.with_first(place) }
+      order = game.plan.cut_order.places.map(place => place.title).join(", ")
+      with_outlook(game, "Cut order: {order}.")
+    }
+    :go => go(edit game)
+    :plan => hourly(game, "The plan, by the forecast, for day", game.day(), game.preview())
+    :status => briefing.status(game)
+    :log(day) => past_log(game, day)
+    :rules => manual.rules()
+    :help => manual.help
+    :quit => "You hang up the keys and leave the island to its candles."
+  }
+}
+
+fn with_outlook(game: Season, change: Str) -> Text { "{change}\n{briefing.outlook(game)}" }
+
+fn book_repair(edit game: Season, unit: Unit, hour: Hour) -> Text {
+  if game.is_in_repair(unit) { return "The crew is already at work on {unit.title}." }
+  if hour < game.hour() { return "It's already {game.hour().zero_pad(2)}:00." }
+
+  game.plan.repairs[Int(unit)] = hour
+  job = crew.estimate(game.island.machines[Int(unit)])
+  with_outlook(
+    game,
+    "{unit.title} is booked from {hour.zero_pad(2)}:00: {job.hours} hours, "
+      + "and {job.parts.with_commas()} crowns in parts.",
+  )
+}
+
+fn hourly(game: Season, title: Str, day: Size, entries: [Entry]) -> Text {
+  lines = journal.hours(entries, game.forecast(day)) + journal.totals(entries)
+  "--- {title} {day + 1} ---\n{lines.join("\n")}"
+}
+
+fn past_log(game: Season, number: Int?) -> Text {
+  days_begun = game.log.size.ceil_div(24)
+  if days_begun == 0 { return "The log is empty. Type 'go' to run the first day." }
+
+  day = number else days_begun
+  if not (1 <= day <= days_begun) { return "The log runs from day 1 to day {days_begun}." }
+  hourly(game, "The log of day", day - 1, game.entries(day - 1))
+}
+
+fn go(edit game: Season) -> Text {
+  day = game.day()
+  from = game.hour()
+  game.play()
+  log = hourly(game, "The log of day", day, game.entries(day)[from..])
+  if game.ending() is some(ending) { return "{log}\n\n{briefing.verdict(game, ending)}" }
+
+  var text = "{log}\n\n{briefing.status(game)}"
+  for at, machine in game.island.machines {
+    unit = machine.unit
+    if machine.is_broken and not game.is_in_repair(unit) and game.plan.repairs[at] is none {
+      text.add("\n{unit.title} is broken! Type 'repair {unit.name}' to send the crew.")
+    }
+  }
+
+  text
+}

@@ -1,0 +1,65 @@
+import ./plan { Timetable }
+
+fn first_line(edit game: Season, line: Str) -> Text { respond(edit game, line).text.lines()[0] }
+
+test "each change to the plan is confirmed, and reaches the station" {
+  var game = Season(1)
+  expect first_line(edit game, "fire b 2-22") == "Firing hours for Bertha: 2-22."
+  expect first_line(edit game, "charge 1-3") == "Charging hours: 1-3."
+  expect first_line(edit game, "cut t h") == "Cut order: Terraces, Harbor, Market, Farms, Clinic."
+  expect first_line(edit game, "repair d 9")
+    == "Diesel is booked from 09:00: 2 hours, and 2,000 crowns in parts."
+
+  _ = respond(edit game, "go")
+  expect game.log.find_where(entry => entry.report.flow.outputs[1] > 0) == 5
+  expect game.log[22].report.fuel[1] == 0
+  expect game.log[2].report.flow.stored > 0
+  expect game.log.find_where(entry => entry.report.shift?.unit == :diesel) == 9
+  expect game.log[0].cut_order.places[0] == :terraces
+}
+
+test "a repair can be canceled until it begins" {
+  var game = Season(1)
+  _ = respond(edit game, "repair d")
+  expect first_line(edit game, "repair d off") == "No repair is booked for Diesel."
+  _ = respond(edit game, "repair b 23")
+  _ = respond(edit game, "go")
+  expect game.log.sum(entry => entry.books.parts) == 3000
+  expect first_line(edit game, "repair b off") == "Bertha is in pieces, so the crew has to finish."
+  expect first_line(edit game, "repair b") == "The crew is already at work on Bertha."
+}
+
+test "a breakdown stops the day, so that the player can send the crew" {
+  var game = Season(1), text = ""
+  _ = respond(edit game, "fire b all")
+  while game.hour() == 0 { text = respond(edit game, "go").text }
+  expect text.contains("BROKE DOWN") and text.ends_with("' to send the crew.")
+  expect first_line(edit game, "repair a 0") == "It's already {game.hour().zero_pad(2)}:00."
+
+  hour = game.hour()
+  expect respond(edit game, "go").text.lines()[2].starts_with(hour.zero_pad(2))
+}
+
+test "only days that have begun are in the log" {
+  var game = Season(1)
+  expect first_line(edit game, "log") == "The log is empty. Type 'go' to run the first day."
+  shown = respond(edit game, "go").text
+  expect shown.starts_with(respond(edit game, each("log", "log 1")).text)
+  expect first_line(edit game, each("log 0", "log 2", "log -9223372036854775808"))
+    == "The log runs from day 1 to day 1."
+}
+
+test "any command can be given at any point in a season" (seed: Int, script: List<Command>) {
+  var game = Season(seed)
+  game.plan.is_lit[1] = plan.all_day
+  for command in script {
+    expect not obey(edit game, command).is_blank()
+    if game.ending() is none { _ = obey(edit game, :go) }
+    if game.ending() is not none { return }
+  }
+}
+
+test "any line gets a reply" (line: Text) {
+  var game = Season(1)
+  expect not respond(edit game, line).text.is_blank()
+}
