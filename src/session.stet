@@ -95,7 +95,8 @@ fn go(edit game: Season) -> Text {
   var text = "{log}\n\n{briefing.status(game)}"
   for at, machine in game.island.machines {
     unit = machine.unit
-    if machine.is_broken and not game.is_in_repair(unit) and game.plan.repairs[at] is none {
+    is_due = game.plan.repairs[at] is some(hour) and hour <= game.hour()
+    if machine.is_broken and not game.is_in_repair(unit) and not is_due {
       text.add("\n{unit.title} is broken! Type 'repair {unit.name}' to send the crew.")
     }
   }

@@ -63,3 +63,19 @@ test "any line gets a reply" (line: Text) {
   var game = Season(1)
   expect not respond(edit game, line).text.is_blank()
 }
+
+test "a machine that breaks before its overhaul still calls for the crew" {
+  var game = Season(1), text = ""
+  _ = respond(edit game, "fire b all")
+  while game.hour() == 0 {
+    before = copy game
+    _ = respond(edit game, "go")
+    if game.island.machines.find_where(machine => machine.is_broken) is some(at) {
+      game = before
+      game.plan.repairs[at] = 23
+      text = respond(edit game, "go").text
+    }
+  }
+
+  expect text.ends_with("' to send the crew.")
+}
