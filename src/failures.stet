@@ -17,7 +17,7 @@ pub fn bad_rolls(wear: Wear) -> Size { wear * wear * wear / 200_000 }
 pub fn tolerance(machine: Machine) -> Size {
   when_new = match machine.unit {
     :agnes => 550
-    :bertha => 450
+    :bertha => 700
     :diesel => 700
   }
 

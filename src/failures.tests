@@ -29,12 +29,18 @@ test "a charged battery cushions a breakdown" {
 
 test "one trip sets off another that the breakdown alone would have spared" {
   var station = busy_station()
-  expect strike(edit station, agnes_fails, 500)
-    == [:broke_down(:agnes, 1000), :tripped(:bertha, 500, 500), :tripped(:diesel, 300, 1000)]
+  station[2] = Machine.hot(:diesel)
+  expect strike(edit station, agnes_fails, 300)
+    == [:broke_down(:agnes, 1000), :tripped(:bertha, 500, 700), :tripped(:diesel, 100, 1200)]
   expect station.all(machine => machine.band().high == 0)
   expect station[1].is_lit and not station[1].is_broken
 }
 
 test "wear makes a machine easier to trip" {
-  expect tolerance(Machine.hot(:bertha)) == 450 and tolerance(Machine.hot(:bertha, 1000)) == 225
+  expect tolerance(Machine.hot(:bertha)) == 700 and tolerance(Machine.hot(:bertha, 1000)) == 350
+}
+
+test "a full battery and a well-kept Bertha ride out the loss of Agnes at full power" {
+  var station = [running(:agnes, 1200), running(:bertha, 500), running(:diesel, 300)]
+  expect strike(edit station, agnes_fails, 600) == [:broke_down(:agnes, 1200)]
 }

@@ -34,7 +34,7 @@ fn Front.next(self, edit rng: random.Rng, day: Size) -> Front {
   wind_speed = if is_gale { rng.between(200, 280) } else { (@wind_speed + 2 * rng.below(141)) / 3 }
 
   // The winter deepens, and still air is the coldest.
-  normal = 3 - min(day, 14) + min(wind_speed, full_speed) / 30
+  normal = 3 - min(day, 14) * 5 / 4 + min(wind_speed, full_speed) / 30
   Front { wind_speed, temperature: (@temperature + normal + rng.between(-5, 5)) / 2 }
 }
 
