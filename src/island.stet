@@ -98,6 +98,14 @@ pub fn Island.run_hour(edit self, hour: Hour, sky: Sky, luck: Luck, orders: Orde
     }
   }
 
+  // Each dark hour is owed to the freezers and heaters, which ask for more until it's made up.
+  claim every at in 0..place_count {
+    before = old @neighborhoods[at]
+    is_hungry = result.demands[at] > before.place.usual_demand(hour, sky.temperature)
+    is_hungry == (before.hours_behind > 0)
+      and (not result.is_dark[at] or @neighborhoods[at].hours_behind == before.hours_behind + 1)
+  }
+
   @shift = crew.next_shift(@shift, orders.repair, edit @machines)
   for at in 0..unit_count {
     if orders.is_lit[at] { @machines[at].light() } else { @machines[at].put_out() }
