@@ -6,6 +6,18 @@ set -eu
 yes go | head -n 50 | "$PROGRAM" --seed 1 > out
 grep -q '^YOU LOSE' out
 
+# A whole season, won with two overhauls of Agnes and one of Bertha.
+printf '%s\n' 'fire bertha all' 'charge all' go go go \
+  'repair agnes 22' 'fire diesel 21-8' go go \
+  'fire diesel off' 'repair bertha 23' go go go go \
+  'repair agnes 22' 'fire diesel 21-8' go go \
+  'fire diesel 15-22' go go go | "$PROGRAM" --seed 12 > out
+grep -q '^YOU WIN' out
+grep -q '^Cuts in 0 of 336 hours' out
+
+# Each day's printed energy adds up.
+grep '^Energy' out | tr -d , | awk '$2 != $6 + $9 + $12 { bad = 1 } END { exit bad || NR != 14 }'
+
 # A very long line is one mistake, and the game goes on.
 { head -c 10000000 /dev/zero | tr '\0' x; printf '\nquit\n'; } | "$PROGRAM" > out
 grep -q "^I don't follow" out
