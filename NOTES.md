@@ -17,3 +17,15 @@
 5. A neighborhood comes back from a blackout hungrier than it would have been.
 6. My money changes only by the sales and costs that the log shows.
 7. The same seed and the same orders give the same season, and looking at the plan changes nothing.
+
+## Other rules
+- A day that stops for a breakdown goes on from the next hour, under whatever the plan says by then.
+- A tripped machine relights by itself. A broken one waits for the crew, and loses its warmth.
+- A machine that's put out, breaks or trips drops to nothing at once, whatever its hourly change.
+- The crew does one job at a time, earliest booking first. A booking that's still waiting at
+  midnight is due at 00:00. An hour that has passed can't be booked.
+- Parts are paid for when a repair begins, even on credit, and a repair that has begun can't be
+  canceled. Mending a breakdown takes twice the hours of an overhaul, and five times the parts.
+- The turbines stop in a gale. Wind that nobody can use counts as supplied and lost.
+- Running out of patience ends the game in that hour. Debt at the last midnight is still a loss.
+- The game exits with 0 whether it's won, lost or given up, and at the end of its input.
