@@ -1,11 +1,10 @@
 // One hour in the life of the station and the town. The spec's three rules are claimed here.
-import arrays
 import ./crew { Shift }
 import ./cuts { CutOrder }
 import ./failures { Failure, Luck }
 import ./grid { Charge, Flow, Supply }
-import ./machines { Machine, Unit, unit_count }
-import ./town { Hour, Neighborhood, Place, place_count }
+import ./machines { Band, Machine, Unit, unit_count }
+import ./town { Hour, Neighborhood, place_count }
 import ./weather { Sky }
 
 // What the player wants in one hour.
@@ -24,6 +23,7 @@ pub type Island {
   pub readonly shift: Shift? = none,  // The crew's work in the last hour.
 }
   claim every at in 0..unit_count { Int(@machines[at].unit) == at }
+  claim every at in 0..place_count { Int(@neighborhoods[at].place) == at }
   // A machine stays out of service for as long as the crew has it in pieces.
   claim if @shift is some(shift) and shift.hours_left > 0 { @machines[Int(shift.unit)].is_broken }
 
@@ -31,7 +31,13 @@ pub fn Island.new() -> Island {
   Island {
     machines: [Machine.hot(:agnes, 350), Machine.cold(:bertha, 200), Machine.cold(:diesel, 250)],
     charge: 1200,
-    neighborhoods: arrays.filled_by(at => Neighborhood(Place.all[at])),
+    neighborhoods: [
+      Neighborhood(:clinic),
+      Neighborhood(:harbor),
+      Neighborhood(:market),
+      Neighborhood(:terraces),
+      Neighborhood(:farms),
+    ],
   }
 }
 
@@ -67,6 +73,56 @@ spec fn is_within_limits(before: Machine, after: Machine, output: Int, fuel: Int
 spec fn utmost(before: Machine, output: Int) -> Int {
   unit = before.unit
   if output == 0 { 0 } else { min(unit.most, max(unit.least, before.output + unit.ramp)) }
+}
+
+fn tend_fires(edit machines: [Machine; unit_count], is_lit: [Bool; unit_count]) {
+  for at in 0..unit_count {
+    if is_lit[at] { machines[at].light() } else { machines[at].put_out() }
+  }
+}
+
+fn bands_of(machines: [Machine; unit_count]) -> [Band; unit_count] {
+  [machines[0].band(), machines[1].band(), machines[2].band()]
+}
+
+fn demands_of(town: [Neighborhood; place_count], hour: Hour, sky: Sky) -> [Size; place_count] {
+  claim every at in 0..place_count {
+    (result[at] > town[at].place.usual_demand(hour, sky.temperature)) == (town[at].hours_behind > 0)
+  }
+
+  var demands: [Size; place_count] = [0; place_count]
+  for at in 0..place_count { demands[at] = town[at].demand(hour, sky.temperature) }
+  demands
+}
+
+// Returns the fuel that each machine burned.
+fn work_machines(
+  edit machines: [Machine; unit_count],
+  outputs: [Size; unit_count],
+) -> [Size; unit_count] {
+  proved require every at in 0..unit_count {
+    machines[at].band().low <= outputs[at] <= machines[at].band().high
+  }
+
+  claim every at in 0..unit_count {
+    is_within_limits(old machines[at], machines[at], outputs[at], result[at])
+      and machines[at].is_broken == old machines[at].is_broken
+  }
+
+  var fuel: [Size; unit_count] = [0; unit_count]
+  for at in 0..unit_count { fuel[at] = machines[at].work(outputs[at]) }
+  fuel
+}
+
+fn spend_hour(edit town: [Neighborhood; place_count], hour: Hour, is_dark: [Bool; place_count]) {
+  claim every at in 0..place_count {
+    town[at].place == old town[at].place
+      and (not is_dark[at] or town[at].hours_behind == old town[at].hours_behind + 1)
+  }
+
+  for at in 0..place_count {
+    if is_dark[at] { town[at].spend_dark_hour(hour) } else { town[at].spend_lit_hour(hour) }
+  }
 }
 
 pub fn Island.run_hour(edit self, hour: Hour, sky: Sky, luck: Luck, orders: Orders) -> Report {
@@ -107,33 +163,19 @@ pub fn Island.run_hour(edit self, hour: Hour, sky: Sky, luck: Luck, orders: Orde
   }
 
   @shift = crew.next_shift(@shift, orders.repair, edit @machines)
-  for at in 0..unit_count {
-    if orders.is_lit[at] { @machines[at].light() } else { @machines[at].put_out() }
-  }
-
+  tend_fires(edit @machines, orders.is_lit)
   failed = failures.strike(edit @machines, luck, grid.battery_power(@charge))
-  supply = Supply {
-    wind: sky.wind_power(),
-    bands: arrays.map(@machines, machine => machine.band()),
-    charge: @charge,
-  }
 
+  supply = Supply { wind: sky.wind_power(), bands: bands_of(@machines), charge: @charge }
   limit = supply.limit()
-  demands = arrays.map(@neighborhoods, each => each.demand(hour, sky.temperature))
+  demands = demands_of(@neighborhoods, hour, sky)
   served = orders.cut_order.cut(demands, limit)
   flow = grid.dispatch(supply, served.load, orders.is_charging)
 
   @charge += flow.stored - flow.drawn
-  var fuel: [Size; unit_count] = [0; unit_count]
-  for at in 0..unit_count { fuel[at] = @machines[at].work(flow.outputs[at]) }
+  fuel = work_machines(edit @machines, flow.outputs)
   if @shift is some(shift) { crew.end_shift(shift, edit @machines) }
-  for at in 0..place_count {
-    if served.is_dark[at] {
-      @neighborhoods[at].spend_dark_hour(hour)
-    } else {
-      @neighborhoods[at].spend_lit_hour(hour)
-    }
-  }
+  spend_hour(edit @neighborhoods, hour, served.is_dark)
 
   Report {
     hour,

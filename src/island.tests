@@ -2,7 +2,7 @@ const calm = Sky { wind_speed: 0, temperature: 14 }
 
 fn firing(units: [Unit]) -> Orders {
   Orders {
-    is_lit: arrays.filled_by(at => units.has(Unit.all[at])),
+    is_lit: [units.has(:agnes), units.has(:bertha), units.has(:diesel)],
     is_charging: false,
     cut_order: CutOrder.standard(),
   }

@@ -1,5 +1,4 @@
 // The player's schedule. It stays in force from day to day until it's changed.
-import arrays
 import ./cuts { CutOrder }
 import ./island { Orders }
 import ./machines { Unit, unit_count }
@@ -38,8 +37,10 @@ fn Plan.repair_due(self, hour: Hour) -> Unit? {
 pub fn Plan.orders(self, hour: Hour) -> Orders {
   claim result.cut_order == @cut_order
 
+  var is_lit = [false; unit_count]
+  for at in 0..unit_count { is_lit[at] = @is_lit[at][hour] }
   Orders {
-    is_lit: arrays.map(@is_lit, timetable => timetable[hour]),
+    is_lit,
     is_charging: @is_charging[hour],
     cut_order: @cut_order,
     repair: @repair_due(hour),

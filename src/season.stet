@@ -1,5 +1,4 @@
 // A whole game: the days until the supply ship comes, and the money and goodwill to get there.
-import arrays
 import random
 import ./books { Books }
 import ./cuts { CutOrder }
@@ -81,7 +80,8 @@ fn Season.play_hour(edit self) {
   sky = @weather[@day()].actual[hour]
 
   // Every machine rolls in every hour, so that a seed's luck doesn't depend on the plan.
-  luck: Luck = arrays.filled_by(_ => @dice.below(failures.roll_count))
+  var luck = failures.good_luck
+  for edit roll in luck { roll = @dice.below(failures.roll_count) }
   entry = follow_plan(edit @island, edit @plan, hour, sky, luck)
   @cash += entry.books.profit()
   @log.push(entry)

@@ -1,5 +1,4 @@
 // A winter's wind and cold, and the imperfect forecast of it.
-import arrays
 import random
 import ./town { Celsius, Hour }
 
@@ -70,8 +69,13 @@ pub fn winter(edit rng: random.Rng, days: Size) -> List<DayWeather> {
     guesses.push(front.misjudged(edit rng))
   }
 
-  List.filled_by(days, day => DayWeather {
-    forecast: arrays.filled_by(hour => sky_at(guesses, day, hour, 0)),
-    actual: arrays.filled_by(hour => sky_at(fronts, day, hour, rng.between(-12, 12))),
+  List.filled_by(days, day => {
+    var forecast = [Sky { wind_speed: 0, temperature: 0 }; 24], actual = forecast
+    for hour in 0..24 {
+      forecast[hour] = sky_at(guesses, day, hour, 0)
+      actual[hour] = sky_at(fronts, day, hour, rng.between(-12, 12))
+    }
+
+    DayWeather { forecast, actual }
   })
 }
