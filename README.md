@@ -32,15 +32,17 @@ These hold for every hour that's run, whatever the plan, the weather and the fai
 - A generator makes nothing until it's warm, and it only warms by burning fuel, an hour at a time.
   While it runs, it stays within its least and most output and its hourly change.
 - Nobody is cut unless everyone earlier in the order is cut too. The last place that was cut
-  couldn't have been served with all that the wind, the battery and the running machines could give.
+  couldn't have been served along with the rest, by all that the wind, the battery and the running
+  machines could give.
 - Each dark hour puts a neighborhood an hour behind, and it asks for more than usual while it's
-  behind. Each new blackout raises the percentage that it adds.
+  behind.
 
 Your cash always equals what you began with, plus the sales and less the costs recorded for each
 hour. Only `go` changes the island or the log, and `plan`, `status` and `log` change nothing at all.
 
 ## What's only tested
-The weather and the wind's power, breakdowns and trips, repairs, patience, how each hour is priced,
-the endings, reading commands into a plan, all that's printed, that a seed repeats, and that the game
-doesn't crash. Generated seasons are audited hour by hour from their logs. Scripted keepers show that
-care usually wins, and that doing nothing or firing everything loses.
+The weather and the wind's power, breakdowns and trips, repairs, patience, how much hungrier each
+blackout leaves a place, how each hour is priced, the endings, reading commands into a plan, all
+that's printed, that a seed repeats, and that the game doesn't crash. Generated seasons are audited
+hour by hour from their logs. Scripted keepers show that care usually wins, and that doing nothing or
+firing everything loses.
