@@ -6,7 +6,7 @@ import ./failures { Luck }
 import ./island { Island, Report }
 import ./machines { Unit }
 import ./plan { Plan }
-import ./town { Hour, Place }
+import ./town { Hour, Place, place_count }
 import ./weather { DayWeather, Sky }
 
 pub const days = 14
@@ -58,7 +58,27 @@ pub fn Season.is_in_repair(self, unit: Unit) -> Bool {
   @island.shift is some(shift) and shift.unit == unit and shift.hours_left > 0
 }
 
+// The two ways to lose, after this many hours.
+spec fn is_lost(island: Island, cash: Int, hours: Int) -> Bool {
+  is_angry(island) or (hours % 24 == 0 and cash < 0)
+}
+
+spec fn is_angry(island: Island) -> Bool {
+  any at in 0..place_count { island.neighborhoods[at].patience == 0 }
+}
+
 pub fn Season.ending(self) -> Ending? {
+  // The game is won by lasting to the end of the last day, and a loss counts even in that hour.
+  spec has_lost = is_lost(@island, @cash, @log.size)
+  claim (result is none) == (not has_lost and @log.size < days * 24)
+  claim (result == :ship_came) == (not has_lost and @log.size >= days * 24)
+
+  // The player is told a true reason for a loss.
+  claim (result == :bankrupt) == (has_lost and not is_angry(@island))
+  claim if result is some(:out_of_patience(place)) {
+    @island.neighborhoods[Int(place)].patience == 0
+  }
+
   if @island.neighborhoods.first_where(each => each.patience == 0) is some(angry) {
     return :out_of_patience(angry.place)
   }
@@ -87,11 +107,25 @@ fn Season.play_hour(edit self) {
   @log.push(entry)
 }
 
+// Money and the ship only end the game at midnight, when play stops anyway.
+spec fn stops_play(entry: Entry, at: Int) -> Bool {
+  at % 24 == 23 or not entry.report.failures.is_empty() or is_angry(entry.after)
+}
+
 // Plays until midnight, a breakdown or the end of the game.
 pub fn Season.play(edit self) {
   require @ending() is none
 
+  // It adds to the log, and never rewrites it.
+  claim @log.size > old @log.size and (old @log).is_prefix_of(@log)
+
+  // It stops after the first hour that calls for it, and no sooner.
+  claim every at in old @log.size..@log.size { stops_play(@log[at], at) == (at == @log.size - 1) }
+
   loop {
+    invariant (old @log).is_prefix_of(@log) and @log.size < days * 24
+    invariant every at in old @log.size..@log.size { not stops_play(@log[at], at) }
+
     @play_hour()
     has_failed = not @log[@log.size - 1].report.failures.is_empty()
     if has_failed or @hour() == 0 or @ending() is not none { return }

@@ -42,13 +42,62 @@ test "a station that's left cold loses the town's patience" {
   expect season.ending() is :out_of_patience(_)
 }
 
+test "running out of patience ends the game in that hour" {
+  var season = Season(1)
+  season.plan.is_lit = [no_hours; 3]
+  season.play()
+  first_angry =
+    season.log.find_where(entry => entry.after.neighborhoods.any(each => each.patience == 0))
+  expect first_angry == season.log.size - 1 and season.hour() != 0
+}
+
+// Puts the difference in the last hour's books, so that the cash still matches the log.
+fn set_cash(edit season: Season, cash: Int) {
+  gain = cash - season.cash
+  edit books = season.log[season.log.size - 1].books
+  if gain > 0 { books.sales += gain } else { books.parts -= gain }
+  season.cash = cash
+}
+
 test "debt only ends the game at midnight" {
   var season = flat_out(1)
   season.play_hour()
-  season.cash = -1_000_000
+  set_cash(edit season, -1_000_000)
   expect season.ending() is none
   finish(edit season)
   expect season.ending() == :bankrupt and season.log.size == 24
+}
+
+test "an empty cash box at midnight isn't debt, but a crown less is" {
+  var season = flat_out(1)
+  season.play()
+  set_cash(edit season, 0)
+  expect season.log.size == 24 and season.ending() is none
+  set_cash(edit season, -1)
+  expect season.ending() == :bankrupt
+}
+
+// Returns a mild and windy season, kept with money to spare, that has one hour left to play.
+fn before_the_last_hour() -> Season {
+  var season = flat_out(1)
+  for edit day in season.weather { day.actual = [Sky { wind_speed: 150, temperature: 14 }; 24] }
+  for _ in 0..14 * 24 - 1 {
+    if season.hour() == 0 { season.plan.repairs[season.day() % 3] = 0 }
+    season.play_hour()
+    set_cash(edit season, 40_000)
+    expect season.ending() is none
+  }
+
+  season
+}
+
+test "the ship comes at the last midnight, but debt then is still a loss" {
+  var season = before_the_last_hour()
+  season.play()
+  set_cash(edit season, 0)
+  expect season.ending() == :ship_came
+  set_cash(edit season, -1)
+  expect season.ending() == :bankrupt
 }
 
 fn repairs_begun(season: Season) -> List<(Int, Unit)> {
