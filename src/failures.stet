@@ -27,11 +27,37 @@ pub fn tolerance(machine: Machine) -> Size {
 // Rolls for each running machine. The power that's lost, less what the battery can `cushion`, jolts
 // the others, and each one that trips adds its own output to the jolt.
 pub fn strike(edit machines: [Machine; unit_count], luck: Luck, cushion: Size) -> List<Failure> {
+  proved require every at in 0..unit_count { Int(machines[at].unit) == at }
   claim every at in 0..unit_count { is_same_or_stopped(old machines[at], machines[at]) }
-  claim if result.is_empty() { machines == old machines }
+  claim every at in 0..unit_count { is_as_listed(result, old machines[at], machines[at]) }
+
+  // A machine breaks down just when it's running and rolls badly, and nothing trips unless one has.
+  claim every at in 0..unit_count {
+    has_broken_down(result, old machines[at].unit) == is_unlucky(old machines[at], luck[at])
+  }
+
+  claim result.is_empty()
+    == every at in 0..unit_count { not is_unlucky(old machines[at], luck[at]) }
+
+  // A machine that didn't break down trips just when all the lost power is too much for it.
+  claim every at in 0..unit_count {
+    before = old machines[at]
+    if before.output > 0 and not is_unlucky(before, luck[at]) {
+      has_tripped(result, before.unit)
+        == (lost_by_others(old machines, machines, at) - cushion > tolerance(before))
+    }
+  }
 
   var failures = List<Failure>(), jolt = -cushion
   for at in 0..unit_count {
+    invariant every other in 0..unit_count {
+      before = old machines[other]
+      is_as_listed(failures, before, machines[other])
+        and not has_tripped(failures, before.unit)
+        and has_broken_down(failures, before.unit)
+          == (other < at and is_unlucky(before, luck[other]))
+    }
+
     edit machine = machines[at]
     if machine.output > 0 and luck[at] < bad_rolls(machine.wear) {
       failures.push(:broke_down(machine.unit, machine.output))
@@ -42,6 +68,14 @@ pub fn strike(edit machines: [Machine; unit_count], luck: Luck, cushion: Size) -
 
   while machines.find_where(machine => machine.output > 0 and jolt > tolerance(machine))
       is some(at) {
+    invariant jolt == total_output(old machines) - total_output(machines) - cushion
+    invariant every other in 0..unit_count {
+      before = old machines[other]
+      is_as_listed(failures, before, machines[other])
+        and has_broken_down(failures, before.unit) == is_unlucky(before, luck[other])
+        and (not has_tripped(failures, before.unit) or jolt - before.output > tolerance(before))
+    }
+
     edit machine = machines[at]
     failures.push(:tripped(machine.unit, machine.output, jolt))
     jolt += machine.output
@@ -53,4 +87,41 @@ pub fn strike(edit machines: [Machine; unit_count], luck: Luck, cushion: Size) -
 
 pub spec fn is_same_or_stopped(before: Machine, after: Machine) -> Bool {
   after == before or (before.output > 0 and after.unit == before.unit and after.warmth == 0)
+}
+
+pub spec fn is_unlucky(machine: Machine, roll: Roll) -> Bool {
+  machine.output > 0 and roll < bad_rolls(machine.wear)
+}
+
+pub spec fn has_broken_down(failures: [Failure], unit: Unit) -> Bool {
+  failures.any(failure => failure is :broke_down(which, _) and which == unit)
+}
+
+pub spec fn has_tripped(failures: [Failure], unit: Unit) -> Bool {
+  failures.any(failure => failure is :tripped(which, _, _) and which == unit)
+}
+
+// Nothing happens to a machine that the list doesn't tell. One that trips stays lit, and is worn.
+spec fn is_as_listed(failures: [Failure], before: Machine, after: Machine) -> Bool {
+  if has_broken_down(failures, before.unit) { return after.is_broken }
+  if not has_tripped(failures, before.unit) { return after == before }
+  before.output > 0
+    and after.is_lit
+    and after.warmth == 0
+    and (after.wear > before.wear or after.wear == worn_out)
+}
+
+spec fn total_output(machines: [Machine; unit_count]) -> Int {
+  machines.sum(machine => machine.output)
+}
+
+// The power that has gone from every machine but this one.
+spec fn lost_by_others(
+  before: [Machine; unit_count],
+  after: [Machine; unit_count],
+  at: Int,
+) -> Int {
+  require 0 <= at < unit_count
+
+  total_output(before) - total_output(after) - (before[at].output - after[at].output)
 }

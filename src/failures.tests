@@ -44,3 +44,23 @@ test "a full battery and a well-kept Bertha ride out the loss of Agnes at full p
   var station = [running(:agnes, 1200), running(:bertha, 500), running(:diesel, 300)]
   expect strike(edit station, agnes_fails, 600) == [:broke_down(:agnes, 1200)]
 }
+
+test "a trip wears a machine, up to worn out" {
+  var station = [running(:agnes, 1200), running(:bertha, 250), Machine.hot(:diesel, 990)]
+  expect strike(edit station, agnes_fails, 0).size == 3
+  expect station[1].wear == 240 and station[2].wear == 1000
+}
+
+test "a jolt of just a machine's tolerance doesn't trip it" {
+  for (cushion, failures) in [(370, 1), (369, 2)] {
+    var station = [running(:agnes, 1000), running(:bertha, 250), Machine.cold(:diesel)]
+    expect tolerance(station[1]) == 630
+    expect strike(edit station, agnes_fails, cushion).size == failures
+  }
+}
+
+test "a half-worn machine breaks down on 625 rolls of 100,000" {
+  var station = [Machine.hot(:agnes, 500), Machine.cold(:bertha), Machine.cold(:diesel)]
+  expect strike(edit station, [625, 0, 0], 0) == []
+  expect strike(edit station, [624, 0, 0], 0) == [:broke_down(:agnes, 450)]
+}
