@@ -23,6 +23,32 @@ pub fn estimate(machine: Machine) -> Overhaul {
 // An hour of a repair. `parts` is what was paid in that hour.
 pub data Shift { unit: Unit, is_first: Bool, hours_left: Size, parts: Size }
 
+// A job that has begun goes on to its end at no more cost. A free crew starts on the machine that's
+// due, and on no other, and the parts are paid for then.
+pub spec fn is_next_shift(
+  previous: Shift?,
+  due: Unit?,
+  machines: [Machine; unit_count],
+  next: Shift?,
+) -> Bool {
+  if previous is some(last) and last.hours_left > 0 {
+    return next is some(shift)
+      and shift.unit == last.unit
+      and not shift.is_first
+      and shift.hours_left == last.hours_left - 1
+      and shift.parts == 0
+  }
+
+  unit = due else return next is none
+  usual = overhaul(unit)
+  is_broken = machines[Int(unit)].is_broken
+  next is some(shift)
+    and shift.unit == unit
+    and shift.is_first
+    and shift.hours_left + 1 == (if is_broken { 2 * usual.hours } else { usual.hours })
+    and shift.parts == (if is_broken { 5 * usual.parts } else { usual.parts })
+}
+
 // Returns the crew's work in the hour after `previous`. They finish one job before they take
 // apart the machine that's `due`.
 pub fn next_shift(previous: Shift?, due: Unit?, edit machines: [Machine; unit_count]) -> Shift? {

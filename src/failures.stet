@@ -42,10 +42,10 @@ pub fn strike(edit machines: [Machine; unit_count], luck: Luck, cushion: Size) -
   // A machine that didn't break down trips just when all the lost power is too much for it.
   claim every at in 0..unit_count {
     before = old machines[at]
-    if before.output > 0 and not is_unlucky(before, luck[at]) {
-      has_tripped(result, before.unit)
-        == (lost_by_others(old machines, machines, at) - cushion > tolerance(before))
-    }
+    has_tripped(result, before.unit)
+      == (before.output > 0
+        and not is_unlucky(before, luck[at])
+        and lost_by_others(old machines, machines, at) - cushion > tolerance(before))
   }
 
   var failures = List<Failure>(), jolt = -cushion
@@ -73,7 +73,8 @@ pub fn strike(edit machines: [Machine; unit_count], luck: Luck, cushion: Size) -
       before = old machines[other]
       is_as_listed(failures, before, machines[other])
         and has_broken_down(failures, before.unit) == is_unlucky(before, luck[other])
-        and (not has_tripped(failures, before.unit) or jolt - before.output > tolerance(before))
+        and (not has_tripped(failures, before.unit)
+          or (not is_unlucky(before, luck[other]) and jolt - before.output > tolerance(before)))
     }
 
     edit machine = machines[at]

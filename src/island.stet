@@ -75,6 +75,58 @@ spec fn utmost(before: Machine, output: Int) -> Int {
   if output == 0 { 0 } else { min(unit.most, max(unit.least, before.output + unit.ramp)) }
 }
 
+// A machine begins the hour wanted, whole, and out of the crew's hands.
+spec fn is_in_service(before: Machine, orders: Orders, shift: Shift?) -> Bool {
+  orders.is_lit[Int(before.unit)] and not before.is_broken and shift?.unit != before.unit
+}
+
+// Whatever becomes of the others, a machine in service burns fuel, warms up and runs once it's
+// warm, unless it fails itself. Any other stands cold, and only the end of a repair mends a broken
+// one.
+spec fn obeys_orders(before: Machine, orders: Orders, report: Report, after: Machine) -> Bool {
+  unit = before.unit
+  has_broken_down = failures.has_broken_down(report.failures, unit)
+  is_fired = is_in_service(before, orders, report.shift) and not has_broken_down
+  warmth = if failures.has_tripped(report.failures, unit) { 0 } else { before.warmth }
+  is_left_broken = if report.shift is some(shift) and shift.unit == unit {
+    shift.hours_left > 0
+  } else {
+    before.is_broken or has_broken_down
+  }
+
+  (report.fuel[Int(unit)] > 0) == is_fired
+    and (report.flow.outputs[Int(unit)] > 0) == (is_fired and warmth == unit.warm_up)
+    and after.warmth == (if is_fired { min(warmth + 1, unit.warm_up) } else { 0 })
+    and after.is_broken == is_left_broken
+}
+
+// The power that a machine's own failure took away.
+spec fn power_lost(before: Machine, failed: [Failure]) -> Int {
+  has_failed =
+    failures.has_broken_down(failed, before.unit) or failures.has_tripped(failed, before.unit)
+  if has_failed { before.output } else { 0 }
+}
+
+// A running machine trips just when the others' lost power is too much for it. The battery cushions
+// that by no more than it holds.
+spec fn trips_by_the_jolt(
+  before: Island,
+  orders: Orders,
+  shift: Shift?,
+  failed: [Failure],
+) -> Bool {
+  lost = before.machines.sum(machine => power_lost(machine, failed))
+  cushion = min(before.charge, grid.battery_rate)
+  every at in 0..unit_count {
+    machine = before.machines[at]
+    failures.has_tripped(failed, machine.unit)
+      == (machine.output > 0
+        and is_in_service(machine, orders, shift)
+        and not failures.has_broken_down(failed, machine.unit)
+        and lost - power_lost(machine, failed) - cushion > failures.tolerance(machine))
+  }
+}
+
 fn tend_fires(edit machines: [Machine; unit_count], is_lit: [Bool; unit_count]) {
   for at in 0..unit_count {
     if is_lit[at] { machines[at].light() } else { machines[at].put_out() }
@@ -107,6 +159,12 @@ fn work_machines(
   claim every at in 0..unit_count {
     is_within_limits(old machines[at], machines[at], outputs[at], result[at])
       and machines[at].is_broken == old machines[at].is_broken
+  }
+
+  claim every at in 0..unit_count {
+    before = old machines[at]
+    (result[at] > 0) == before.is_lit
+      and (not before.is_lit or machines[at].warmth == min(before.warmth + 1, before.unit.warm_up))
   }
 
   var fuel: [Size; unit_count] = [0; unit_count]
@@ -142,17 +200,24 @@ pub fn Island.run_hour(edit self, hour: Hour, sky: Sky, luck: Luck, orders: Orde
   claim cuts.stops_in_time(orders.cut_order, result.demands, result.is_dark, result.limit)
 
   // Nobody is cut while there's power to spare: the limit counts all that the wind, the battery and
-  // the running machines could give, and only a failure or the crew stops a warm machine that's
-  // lit.
+  // the running machines could give, and no machine is held back without a reason of its own.
   claim result.limit
     == sky.wind_power()
       + min(old @charge, grid.battery_rate)
       + range_list(0, unit_count).sum(at => utmost(old @machines[at], result.flow.outputs[at]))
-  claim if result.failures.is_empty() and result.shift is none {
-    every at in 0..unit_count {
-      if orders.is_lit[at] and (old @machines[at]).is_warm() { result.flow.outputs[at] > 0 }
-    }
+  claim every at in 0..unit_count {
+    obeys_orders(old @machines[at], orders, result, @machines[at])
   }
+
+  claim every at in 0..unit_count {
+    before = old @machines[at]
+    failures.has_broken_down(result.failures, before.unit)
+      == (is_in_service(before, orders, result.shift) and failures.is_unlucky(before, luck[at]))
+  }
+
+  claim trips_by_the_jolt(old self, orders, result.shift, result.failures)
+  claim crew.is_next_shift(old @shift, orders.repair, old @machines, result.shift)
+  claim @shift == result.shift
 
   // Each dark hour is owed to the freezers and heaters, which ask for more until it's made up.
   claim every at in 0..place_count {
@@ -164,7 +229,22 @@ pub fn Island.run_hour(edit self, hour: Hour, sky: Sky, luck: Luck, orders: Orde
 
   @shift = crew.next_shift(@shift, orders.repair, edit @machines)
   tend_fires(edit @machines, orders.is_lit)
+  spec tended = @machines
+  prove every at in 0..unit_count {
+    before = old @machines[at]
+    if before.output > 0 and is_in_service(before, orders, @shift) {
+      tended[at] == before
+    } else {
+      tended[at].output == 0
+    }
+  }
+
   failed = failures.strike(edit @machines, luck, grid.battery_power(@charge))
+  prove every at in 0..unit_count {
+    power_lost(old @machines[at], failed) == tended[at].output - @machines[at].output
+  }
+
+  prove trips_by_the_jolt(old self, orders, @shift, failed)
 
   supply = Supply { wind: sky.wind_power(), bands: bands_of(@machines), charge: @charge }
   limit = supply.limit()

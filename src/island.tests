@@ -72,3 +72,43 @@ test "the crew does one job at a time" {
 
   expect jobs == [:diesel, :bertha, :bertha]
 }
+
+fn flat_out(unit: Unit) -> Machine {
+  var machine = Machine.hot(unit, 200)
+  while machine.output < unit.most { _ = machine.work(machine.band().high) }
+  machine
+}
+
+fn at_full_power(charge: Charge) -> Island {
+  Island { ..Island(), machines: [flat_out(:agnes), flat_out(:bertha), flat_out(:diesel)], charge }
+}
+
+test "the battery cushions a breakdown by no more than it holds" {
+  for (charge, jolt) in [(0, 1200), (250, 950)] {
+    var island = at_full_power(charge)
+    report = island.run_hour(0, calm, [0, 99_999, 99_999], firing([:agnes, :bertha]))
+    expect report.failures == [:broke_down(:agnes, 1200), :tripped(:bertha, 750, jolt)]
+  }
+}
+
+test "the battery cushions a breakdown by no more than its rate" {
+  var island = at_full_power(2400)
+  report = island.run_hour(0, calm, [0, 99_999, 0], firing(Unit.all))
+  expect report.failures.last() == :tripped(:bertha, 750, 1200)
+}
+
+test "a tripped machine relights by itself, and warms up from the start" {
+  var island = at_full_power(0)
+  outputs = List.filled_by(4, hour => {
+    island.run_hour(hour, calm, [0, 99_999, 99_999], firing(Unit.all)).flow.outputs[1]
+  })
+
+  expect outputs == [0, 0, 0, 250]
+}
+
+test "a machine carries on while one of the others breaks and the crew has the other" {
+  var island = at_full_power(600)
+  report = island.run_hour(20, calm, [0, 99_999, 99_999], repairing(:diesel))
+  expect report.failures == [:broke_down(:agnes, 1200)] and report.shift?.unit == :diesel
+  expect report.flow.outputs == [0, 750, 0] and not report.is_dark.has(true)
+}
