@@ -37,6 +37,17 @@ pub spec fn is_balanced(flow: Flow) -> Bool {
     == flow.used + flow.stored + flow.charging_loss + flow.dumped
 }
 
+// The battery keeps to its rate, isn't drained while energy is left over, and loses no more than a
+// tenth of what it takes. Nothing is dumped that it could have taken.
+pub spec fn is_thrifty(charge: Charge, flow: Flow) -> Bool {
+  intake = flow.stored + flow.charging_loss
+  flow.drawn <= battery_rate
+    and intake <= battery_rate
+    and (flow.drawn == 0 or intake + flow.dumped == 0)
+    and 10 * flow.charging_loss <= intake
+    and (flow.dumped == 0 or intake == battery_rate or charge + intake == battery_capacity)
+}
+
 // Returns outputs that come as near to a total of `wanted` as the bands allow.
 fn load_machines(bands: [Band; unit_count], wanted: Int) -> [Size; unit_count] {
   claim every at in 0..unit_count { bands[at].low <= result[at] <= bands[at].high }
@@ -65,6 +76,7 @@ pub fn dispatch(supply: Supply, load: Size, is_charging: Bool) -> Flow {
   // The battery stays within its limits.
   claim result.drawn <= min(supply.charge, battery_rate)
   claim result.stored <= min(battery_capacity - supply.charge, battery_rate)
+  claim is_thrifty(supply.charge, result)
 
   // No fuel or charge is spent on energy that's then dumped.
   claim if result.dumped > 0 {

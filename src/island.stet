@@ -4,7 +4,7 @@ import ./cuts { CutOrder }
 import ./failures { Failure, Luck }
 import ./grid { Charge, Flow, Supply }
 import ./machines { Band, Machine, Unit, unit_count }
-import ./town { Hour, Neighborhood, place_count }
+import ./town { Hour, Neighborhood, is_due_demand, is_hour_spent, place_count }
 import ./weather { Sky }
 
 // What the player wants in one hour.
@@ -75,6 +75,21 @@ spec fn utmost(before: Machine, output: Int) -> Int {
   if output == 0 { 0 } else { min(unit.most, max(unit.least, before.output + unit.ramp)) }
 }
 
+// The machines give their all before the battery is drawn on, or goes short in a charging hour. In
+// other hours, they only make a surplus if they can't be turned down any further.
+spec fn charges_as_ordered(before: Island, orders: Orders, flow: Flow) -> Bool {
+  intake = flow.stored + flow.charging_loss
+  has_room = intake < min(grid.battery_rate, grid.battery_capacity - before.charge)
+  wants_more = flow.drawn > 0 or (orders.is_charging and has_room)
+  wants_less = flow.dumped > 0 or (not orders.is_charging and intake > 0)
+  every at in 0..unit_count {
+    machine = before.machines[at]
+    output = flow.outputs[at]
+    (not wants_more or output == utmost(machine, output))
+      and (not wants_less or output <= max(machine.unit.least, machine.output - machine.unit.ramp))
+  }
+}
+
 // A machine begins the hour wanted, whole, and out of the crew's hands.
 spec fn is_in_service(before: Machine, orders: Orders, shift: Shift?) -> Bool {
   orders.is_lit[Int(before.unit)] and not before.is_broken and shift?.unit != before.unit
@@ -138,9 +153,7 @@ fn bands_of(machines: [Machine; unit_count]) -> [Band; unit_count] {
 }
 
 fn demands_of(town: [Neighborhood; place_count], hour: Hour, sky: Sky) -> [Size; place_count] {
-  claim every at in 0..place_count {
-    (result[at] > town[at].place.usual_demand(hour, sky.temperature)) == (town[at].hours_behind > 0)
-  }
+  claim every at in 0..place_count { is_due_demand(town[at], hour, sky.temperature, result[at]) }
 
   var demands: [Size; place_count] = [0; place_count]
   for at in 0..place_count { demands[at] = town[at].demand(hour, sky.temperature) }
@@ -173,10 +186,7 @@ fn work_machines(
 }
 
 fn spend_hour(edit town: [Neighborhood; place_count], hour: Hour, is_dark: [Bool; place_count]) {
-  claim every at in 0..place_count {
-    town[at].place == old town[at].place
-      and (not is_dark[at] or town[at].hours_behind == old town[at].hours_behind + 1)
-  }
+  claim every at in 0..place_count { is_hour_spent(old town[at], is_dark[at], town[at]) }
 
   for at in 0..place_count {
     if is_dark[at] { town[at].spend_dark_hour(hour) } else { town[at].spend_lit_hour(hour) }
@@ -189,6 +199,8 @@ pub fn Island.run_hour(edit self, hour: Hour, sky: Sky, luck: Luck, orders: Orde
   claim result.flow.wind == sky.wind_power()
   claim result.flow.used == cuts.lit_load(result.demands, result.is_dark)
   claim @charge == old @charge + result.flow.stored - result.flow.drawn
+  claim grid.is_thrifty(old @charge, result.flow)
+  claim charges_as_ordered(old self, orders, result.flow)
 
   // No generator runs before warming up or beyond its limits.
   claim every at in 0..unit_count {
@@ -219,12 +231,10 @@ pub fn Island.run_hour(edit self, hour: Hour, sky: Sky, luck: Luck, orders: Orde
   claim crew.is_next_shift(old @shift, orders.repair, old @machines, result.shift)
   claim @shift == result.shift
 
-  // Each dark hour is owed to the freezers and heaters, which ask for more until it's made up.
+  // A neighborhood comes back hungrier.
   claim every at in 0..place_count {
-    before = old @neighborhoods[at]
-    is_hungry = result.demands[at] > before.place.usual_demand(hour, sky.temperature)
-    is_hungry == (before.hours_behind > 0)
-      and (not result.is_dark[at] or @neighborhoods[at].hours_behind == before.hours_behind + 1)
+    is_due_demand(old @neighborhoods[at], hour, sky.temperature, result.demands[at])
+      and is_hour_spent(old @neighborhoods[at], result.is_dark[at], @neighborhoods[at])
   }
 
   @shift = crew.next_shift(@shift, orders.repair, edit @machines)

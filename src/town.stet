@@ -45,15 +45,37 @@ pub fn Neighborhood.new(place: Place) -> Neighborhood { Neighborhood { place } }
 // The percentage that's added to its demand while it catches up.
 pub fn Neighborhood.hunger(self) -> Size { @place.rebound + rebound_per_blackout * @blackouts }
 
+// A place asks for more than usual while it's behind, and otherwise for just the usual.
+pub spec fn is_due_demand(
+  before: Neighborhood,
+  hour: Hour,
+  temperature: Celsius,
+  demand: Int,
+) -> Bool {
+  usual = before.place.usual_demand(hour, temperature)
+  if before.hours_behind > 0 { demand > usual } else { demand == usual }
+}
+
 pub fn Neighborhood.demand(self, hour: Hour, temperature: Celsius) -> Size {
-  claim if @hours_behind > 0 {
-    result > @place.usual_demand(hour, temperature)
-  } else {
-    result == @place.usual_demand(hour, temperature)
-  }
+  claim is_due_demand(self, hour, temperature, result)
 
   usual = @place.usual_demand(hour, temperature)
   if @hours_behind == 0 { usual } else { usual + (usual * @hunger()).ceil_div(100) }
+}
+
+// A dark hour is owed to the freezers and heaters, and costs patience. A lit hour makes up for one,
+// and costs none. A run of dark hours counts as one blackout.
+pub spec fn is_hour_spent(before: Neighborhood, is_dark: Bool, after: Neighborhood) -> Bool {
+  if after.place != before.place or after.is_dark != is_dark { return false }
+  if is_dark {
+    after.hours_behind == before.hours_behind + 1
+      and (after.patience < before.patience or after.patience == 0)
+      and after.blackouts == before.blackouts + (if before.is_dark { 0 } else { 1 })
+  } else {
+    after.hours_behind == max(before.hours_behind - 1, 0)
+      and after.patience >= before.patience
+      and after.blackouts == before.blackouts
+  }
 }
 
 pub fn Neighborhood.spend_dark_hour(edit self, hour: Hour) {

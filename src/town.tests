@@ -41,3 +41,9 @@ test "patience comes back slowly, once a place has caught up" {
   market.spend_lit_hour(11)
   expect market.patience == 58
 }
+
+test "patience stops growing at 100" {
+  var market = Neighborhood { place: :market, patience: 99 }
+  for hour in 0..24 { market.spend_lit_hour(hour) }
+  expect market.patience == 100
+}
