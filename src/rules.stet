@@ -1,0 +1,166 @@
+// The rules that every hour keeps, in terms of the island before it, the player's orders, the
+// report and the island after it. Only claims use these, so they don't share the code that they
+// judge.
+import ./crew { Shift }
+import ./cuts
+import ./failures { Failure }
+import ./grid { Flow }
+import ./island { Island, Orders, Report }
+import ./machines { Machine, unit_count }
+import ./town { place_count }
+
+pub spec fn are_kept(before: Island, orders: Orders, report: Report, after: Island) -> Bool {
+  opaque
+  conserves_energy(before, report, after)
+    and keeps_machines_within_limits(before, report, after)
+    and cuts_only_as_needed(before, orders, report)
+    and holds_no_machine_back(before, orders, report, after)
+    and uses_the_battery_well(before, orders, report.flow)
+    and makes_up_for_blackouts(before, report, after)
+}
+
+// Energy supplied equals energy used, stored or lost.
+pub spec fn conserves_energy(before: Island, report: Report, after: Island) -> Bool {
+  flow = report.flow
+  grid.is_balanced(flow)
+    and flow.wind == report.sky.wind_power()
+    and flow.used == cuts.lit_load(report.demands, report.is_dark)
+    and after.charge == before.charge + flow.stored - flow.drawn
+}
+
+// No generator runs before warming up or beyond its limits.
+pub spec fn keeps_machines_within_limits(before: Island, report: Report, after: Island) -> Bool {
+  every at in 0..unit_count {
+    is_within_limits(
+      before.machines[at],
+      after.machines[at],
+      report.flow.outputs[at],
+      report.fuel[at],
+    )
+  }
+}
+
+// Neighborhoods are cut in the player's order, and only until the rest can be served by all that
+// the wind, the battery and the running machines could give.
+pub spec fn cuts_only_as_needed(before: Island, orders: Orders, report: Report) -> Bool {
+  possible = report.sky.wind_power()
+    + min(before.charge, grid.battery_rate)
+    + range_list(0, unit_count).sum(at => utmost(before.machines[at], report.flow.outputs[at]))
+  report.limit == possible
+    and cuts.follows_order(orders.cut_order, report.is_dark)
+    and cuts.stops_in_time(orders.cut_order, report.demands, report.is_dark, report.limit)
+}
+
+// A cut would be just as needless if a machine stood idle, tripped or was taken apart without
+// cause.
+pub spec fn holds_no_machine_back(
+  before: Island,
+  orders: Orders,
+  report: Report,
+  after: Island,
+) -> Bool {
+  crew.is_next_shift(before.shift, orders.repair, before.machines, report.shift)
+    and after.shift == report.shift
+    and trips_by_the_jolt(before, orders, report.shift, report.failures)
+    and every at in 0..unit_count {
+      obeys_orders(before.machines[at], orders, report, after.machines[at])
+    }
+}
+
+pub spec fn uses_the_battery_well(before: Island, orders: Orders, flow: Flow) -> Bool {
+  grid.is_thrifty(before.charge, flow) and charges_as_ordered(before, orders, flow)
+}
+
+// A neighborhood comes back hungrier.
+pub spec fn makes_up_for_blackouts(before: Island, report: Report, after: Island) -> Bool {
+  every at in 0..place_count {
+    neighborhood = before.neighborhoods[at]
+    town.is_due_demand(neighborhood, report.hour, report.sky.temperature, report.demands[at])
+      and town.is_hour_spent(neighborhood, report.is_dark[at], after.neighborhoods[at])
+  }
+}
+
+// A machine's hour obeys its specifications, and it only gets warmer by burning fuel.
+pub spec fn is_within_limits(before: Machine, after: Machine, output: Int, fuel: Int) -> Bool {
+  unit = before.unit
+  after.unit == unit
+    and after.output == output
+    and (after.warmth == 0 or (after.warmth <= before.warmth + 1 and fuel > 0))
+    and (output == 0
+      or (before.warmth >= unit.warm_up
+        and unit.least <= output <= unit.most
+        and before.output - unit.ramp <= output <= max(unit.least, before.output + unit.ramp)))
+}
+
+// The most that a machine which made `output` this hour could have made.
+spec fn utmost(before: Machine, output: Int) -> Int {
+  unit = before.unit
+  if output == 0 { 0 } else { min(unit.most, max(unit.least, before.output + unit.ramp)) }
+}
+
+// The machines give their all before the battery is drawn on, or goes short in a charging hour. In
+// other hours, they only make a surplus if they can't be turned down any further.
+spec fn charges_as_ordered(before: Island, orders: Orders, flow: Flow) -> Bool {
+  intake = flow.stored + flow.charging_loss
+  has_room = intake < min(grid.battery_rate, grid.battery_capacity - before.charge)
+  wants_more = flow.drawn > 0 or (orders.is_charging and has_room)
+  wants_less = flow.dumped > 0 or (not orders.is_charging and intake > 0)
+  every at in 0..unit_count {
+    machine = before.machines[at]
+    output = flow.outputs[at]
+    (not wants_more or output == utmost(machine, output))
+      and (not wants_less or output <= max(machine.unit.least, machine.output - machine.unit.ramp))
+  }
+}
+
+// A machine begins the hour wanted, whole, and out of the crew's hands.
+pub spec fn is_in_service(before: Machine, orders: Orders, shift: Shift?) -> Bool {
+  orders.is_lit[Int(before.unit)] and not before.is_broken and shift?.unit != before.unit
+}
+
+// Whatever becomes of the others, a machine in service burns fuel, warms up and runs once it's
+// warm, unless it fails itself. Any other stands cold, and only the end of a repair mends a broken
+// one.
+spec fn obeys_orders(before: Machine, orders: Orders, report: Report, after: Machine) -> Bool {
+  unit = before.unit
+  has_broken_down = failures.has_broken_down(report.failures, unit)
+  is_fired = is_in_service(before, orders, report.shift) and not has_broken_down
+  warmth = if failures.has_tripped(report.failures, unit) { 0 } else { before.warmth }
+  is_left_broken = if report.shift is some(shift) and shift.unit == unit {
+    shift.hours_left > 0
+  } else {
+    before.is_broken or has_broken_down
+  }
+
+  (report.fuel[Int(unit)] > 0) == is_fired
+    and (report.flow.outputs[Int(unit)] > 0) == (is_fired and warmth == unit.warm_up)
+    and after.warmth == (if is_fired { min(warmth + 1, unit.warm_up) } else { 0 })
+    and after.is_broken == is_left_broken
+}
+
+// The power that a machine's own failure took away.
+pub spec fn power_lost(before: Machine, failed: [Failure]) -> Int {
+  has_failed =
+    failures.has_broken_down(failed, before.unit) or failures.has_tripped(failed, before.unit)
+  if has_failed { before.output } else { 0 }
+}
+
+// A running machine trips just when the others' lost power is too much for it. The battery cushions
+// that by no more than it holds.
+pub spec fn trips_by_the_jolt(
+  before: Island,
+  orders: Orders,
+  shift: Shift?,
+  failed: [Failure],
+) -> Bool {
+  lost = before.machines.sum(machine => power_lost(machine, failed))
+  cushion = min(before.charge, grid.battery_rate)
+  every at in 0..unit_count {
+    machine = before.machines[at]
+    failures.has_tripped(failed, machine.unit)
+      == (machine.output > 0
+        and is_in_service(machine, orders, shift)
+        and not failures.has_broken_down(failed, machine.unit)
+        and lost - power_lost(machine, failed) - cushion > failures.tolerance(machine))
+  }
+}
