@@ -83,6 +83,18 @@ pub fn dispatch(supply: Supply, load: Size, is_charging: Bool) -> Flow {
     result.drawn == 0 and every at in 0..unit_count { result.outputs[at] == supply.bands[at].low }
   }
 
+  // The machines do their utmost before the battery is drawn on or a charging hour is wasted, and
+  // otherwise they don't work to fill it.
+  spec taken = result.stored + result.charging_loss
+  spec has_room = taken < min(battery_rate, battery_capacity - supply.charge)
+  claim if result.drawn > 0 or (is_charging and has_room) {
+    every at in 0..unit_count { result.outputs[at] == supply.bands[at].high }
+  }
+
+  claim if taken > 0 and not is_charging {
+    every at in 0..unit_count { result.outputs[at] == supply.bands[at].low }
+  }
+
   room = min(battery_rate, battery_capacity - supply.charge)
   wanted = if is_charging { load + room } else { load }
   outputs = load_machines(supply.bands, wanted - supply.wind)

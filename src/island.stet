@@ -146,10 +146,15 @@ pub fn Island.run_hour(edit self, hour: Hour, sky: Sky, luck: Luck, orders: Orde
   prove rules.trips_by_the_jolt(old self, orders, @shift, failed)
 
   supply = Supply { wind: sky.wind_power(), bands: bands_of(@machines), charge: @charge }
+  prove every at in 0..unit_count {
+    supply.bands[at].high == 0 or supply.bands[at] == (old @machines[at]).band()
+  }
+
   limit = supply.limit()
   demands = demands_of(@neighborhoods, hour, sky)
   served = orders.cut_order.cut(demands, limit)
   flow = grid.dispatch(supply, served.load, orders.is_charging)
+  prove rules.uses_the_battery_well(old self, orders, flow)
 
   @charge += flow.stored - flow.drawn
   fuel = work_machines(edit @machines, flow.outputs)
