@@ -23,7 +23,8 @@
 - A tripped machine relights by itself. A broken one waits for the crew, and loses its warmth.
 - A machine that's put out, breaks or trips drops to nothing at once, whatever its hourly change.
 - The crew does one job at a time, earliest booking first. A booking that's still waiting at
-  midnight is due at 00:00. An hour that has passed can't be booked.
+  midnight is due at 00:00, and keeps its place in the queue. Bookings for the same hour go Agnes,
+  Bertha, then the diesel. An hour that has passed can't be booked.
 - Parts are paid for when a repair begins, even on credit, and a repair that has begun can't be
   canceled. Mending a breakdown takes twice the hours of an overhaul, and five times the parts.
 - The turbines stop in a gale. Wind that nobody can use counts as supplied and lost.

@@ -32,7 +32,7 @@ fn repair_cell(game: Season, machine: Machine) -> Text {
   if game.is_in_repair(machine.unit) { return "under way" }
   job = crew.estimate(machine)
   booking = if game.plan.repairs[Int(machine.unit)] is some(hour) {
-    ", booked at {hour}"
+    ", booked at {max(hour, 0)}"
   } else {
     ""
   }

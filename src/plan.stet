@@ -10,11 +10,15 @@ pub type Timetable = [Bool; 24]
 pub const all_day: Timetable = [true; 24]
 pub const no_hours: Timetable = [false; 24]
 
+// The hour from which a machine waits for the crew. It's negative if that was before today, so that
+// a queue keeps its order past midnight.
+pub type Booking = Int where it < 24
+
 pub data Plan {
   is_lit: [Timetable; unit_count],
   is_charging: Timetable,
   cut_order: CutOrder,
-  repairs: [Hour?; unit_count],  // The hour from which each machine waits for the crew.
+  repairs: [Booking?; unit_count],
 }
 
 // The plan that the last keeper left behind.
@@ -27,8 +31,21 @@ pub fn Plan.new() -> Plan {
   }
 }
 
+pub spec fn Plan.is_due(self, at: Int, hour: Int) -> Bool {
+  @repairs.get(at) is some(some(from)) and from <= hour
+}
+
+spec fn Plan.is_booked_before(self, a: Int, b: Int) -> Bool {
+  @repairs.get(b) is some(some(from)) and @is_due(a, from - 1)
+}
+
 // The machine that has waited longest for the crew.
 fn Plan.repair_due(self, hour: Hour) -> Unit? {
+  claim (result is none) == every at in 0..unit_count { not @is_due(at, hour) }
+  claim if result is some(unit) {
+    @is_due(Int(unit), hour) and every at in 0..unit_count { not @is_booked_before(at, Int(unit)) }
+  }
+
   Unit.all
     .filter(unit => @repairs[Int(unit)] is some(from) and from <= hour)
     .min_by(unit => @repairs[Int(unit)] else panic("only booked machines are left"))
@@ -49,7 +66,16 @@ pub fn Plan.orders(self, hour: Hour) -> Orders {
 
 // A repair that the crew didn't get to is due first thing.
 pub fn Plan.pass_midnight(edit self) {
+  claim every at in 0..unit_count {
+    if old @repairs[at] is none { @repairs[at] is none } else { @is_due(at, 0) }
+  }
+
+  // Nobody jumps the queue.
+  claim every a in 0..unit_count {
+    every b in 0..unit_count { @is_booked_before(a, b) == (old self).is_booked_before(a, b) }
+  }
+
   for edit repair in @repairs {
-    if repair is not none { repair = 0 }
+    if repair is some(from) { repair = from - 24 }
   }
 }

@@ -116,6 +116,22 @@ test "repairs wait their turn, even past midnight, and are done once" {
   expect repairs_begun(season) == [(22, :diesel), (24, :bertha)]
 }
 
+test "bookings that wait past midnight keep their order, ahead of the new day's" {
+  var season = flat_out(1)
+  season.plan.repairs = [21, 23, 22]
+  for _ in 0..25 { season.play_hour() }
+  season.plan.repairs[0] = 1
+  for _ in 0..10 { season.play_hour() }
+  expect repairs_begun(season) == [(21, :agnes), (25, :diesel), (27, :bertha), (30, :agnes)]
+}
+
+test "bookings for the same hour go to the cheapest machine first" {
+  var season = flat_out(1)
+  season.plan.repairs = [2, 2, 2]
+  for _ in 0..12 { season.play_hour() }
+  expect repairs_begun(season) == [(2, :agnes), (6, :bertha), (9, :diesel)]
+}
+
 test "the preview uses the forecast, and the day uses the real weather" (seed: Int) {
   var season = flat_out(seed)
   expect season.preview().map(entry => entry.report.sky) == season.forecast(0)
