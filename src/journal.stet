@@ -133,7 +133,7 @@ fn shortage_causes(entry: Entry, forecast_wind: Size) -> List<Text> {
 }
 
 fn cut_note(entry: Entry) -> Text {
-  places = entry.cut_order.places
+  places = entry.orders.cut_order.places
     .filter(place => entry.report.is_dark[Int(place)])
     .map(place => "{place.title} {entry.after.neighborhoods[Int(place)].patience}")
   "CUT (patience left): {places.join(", ")}."

@@ -16,13 +16,7 @@ fn played(script: [(Sky, Luck, Orders)]) -> List<Entry> {
   for hour, (sky, luck, orders) in script {
     before = copy island
     report = island.run_hour(hour, sky, luck, orders)
-    entries.push(Entry {
-      books: Books.of(report),
-      report,
-      cut_order: orders.cut_order,
-      before,
-      after: island,
-    })
+    entries.push(Entry { books: Books.of(report), report, orders, before, after: island })
   }
 
   entries

@@ -1,11 +1,11 @@
 // A whole game: the days until the supply ship comes, and the money and goodwill to get there.
 import random
 import ./books { Books }
-import ./cuts { CutOrder }
 import ./failures { Luck }
-import ./island { Island, Report }
+import ./island { Island, Orders, Report }
 import ./machines { Unit }
 import ./plan { Plan }
+import ./rules
 import ./town { Hour, Place, place_count }
 import ./weather { DayWeather, Sky }
 
@@ -15,7 +15,9 @@ const starting_cash = 40_000
 pub type Ending = ship_came | bankrupt | out_of_patience(Place)
 
 // An hour in the log, with the island before and after it.
-pub data Entry { report: Report, books: Books, cut_order: CutOrder, before: Island, after: Island }
+pub data Entry { report: Report, books: Books, orders: Orders, before: Island, after: Island }
+
+spec fn Entry.keeps_rules(self) -> Bool { rules.are_kept(@before, @orders, @report, @after) }
 
 pub type Season {
   weather: List<DayWeather>,  // This is private, so that the player is only shown the forecast.
@@ -30,6 +32,21 @@ pub type Season {
     == starting_cash + @log.sum(entry => {
       entry.books.sales - entry.books.fuel - entry.books.parts - entry.books.wages
     })
+  // The log has every hour in turn, under the real weather, and each one keeps the rules.
+  claim every at, entry in @log {
+    entry.report.hour == at % 24
+      and @weather.get(at / 24) is some(day)
+      and entry.report.sky == day.actual[at % 24]
+  }
+  claim every entry in @log { entry.keeps_rules() }
+  // Nothing happens to the island between those hours, before the first or after the last.
+  claim every at, entry in @log { entry.before == island_after(@log, at) }
+  claim @island == island_after(@log, @log.size)
+
+// The island as this many hours of the log left it.
+spec fn island_after(log: [Entry], hours: Int) -> Island {
+  if 0 < hours <= log.size { log[hours - 1].after } else { Island() }
+}
 
 pub fn Season.new(seed: Int) -> Season {
   var rng = random.stream(seed, 0)
@@ -88,11 +105,16 @@ pub fn Season.ending(self) -> Ending? {
 }
 
 fn follow_plan(edit island: Island, edit plan: Plan, hour: Hour, sky: Sky, luck: Luck) -> Entry {
+  claim result.before == old island and result.after == island
+  claim result.report.hour == hour and result.report.sky == sky
+  claim result.keeps_rules()
+
   before = copy island
-  report = island.run_hour(hour, sky, luck, plan.orders(hour))
+  orders = plan.orders(hour)
+  report = island.run_hour(hour, sky, luck, orders)
   if report.shift is some(shift) and shift.is_first { plan.repairs[Int(shift.unit)] = none }
   if hour == 23 { plan.pass_midnight() }
-  Entry { books: Books.of(report), report, cut_order: plan.cut_order, before, after: island }
+  Entry { books: Books.of(report), report, orders, before, after: island }
 }
 
 fn Season.play_hour(edit self) {

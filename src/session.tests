@@ -15,7 +15,7 @@ test "each change to the plan is confirmed, and reaches the station" {
   expect game.log[22].report.fuel[1] == 0
   expect game.log[2].report.flow.stored > 0
   expect game.log.find_where(entry => entry.report.shift?.unit == :diesel) == 9
-  expect game.log[0].cut_order.places[0] == :terraces
+  expect game.log[0].orders.cut_order.places[0] == :terraces
 }
 
 test "a repair can be canceled until it begins" {
