@@ -51,8 +51,14 @@ fn Plan.repair_due(self, hour: Hour) -> Unit? {
     .min_by(unit => @repairs[Int(unit)] else panic("only booked machines are left"))
 }
 
+pub spec fn Plan.calls_for(self, hour: Hour, orders: Orders) -> Bool {
+  orders.cut_order == @cut_order
+    and orders.is_charging == @is_charging[hour]
+    and every at in 0..unit_count { orders.is_lit[at] == @is_lit[at][hour] }
+}
+
 pub fn Plan.orders(self, hour: Hour) -> Orders {
-  claim result.cut_order == @cut_order
+  claim @calls_for(hour, result)
 
   var is_lit = [false; unit_count]
   for at in 0..unit_count { is_lit[at] = @is_lit[at][hour] }

@@ -3,7 +3,7 @@ import random
 import ./books { Books }
 import ./failures { Luck }
 import ./island { Island, Orders, Report }
-import ./machines { Unit }
+import ./machines { Unit, unit_count }
 import ./plan { Plan }
 import ./rules
 import ./town { Hour, Place, place_count }
@@ -107,7 +107,8 @@ pub fn Season.ending(self) -> Ending? {
 fn follow_plan(edit island: Island, edit plan: Plan, hour: Hour, sky: Sky, luck: Luck) -> Entry {
   claim result.before == old island and result.after == island
   claim result.report.hour == hour and result.report.sky == sky
-  claim result.keeps_rules()
+  claim result.keeps_rules() and result.follows(old plan)
+  claim plan == Plan { ..old plan, repairs: plan.repairs }
 
   before = copy island
   orders = plan.orders(hour)
@@ -134,6 +135,11 @@ spec fn stops_play(entry: Entry, at: Int) -> Bool {
   at % 24 == 23 or not entry.report.failures.is_empty() or is_angry(entry.after)
 }
 
+// The hour was run as the plan has it, and priced by what happened in it.
+spec fn Entry.follows(self, plan: Plan) -> Bool {
+  plan.calls_for(@report.hour, @orders) and @books.matches(@report)
+}
+
 // Plays until midnight, a breakdown or the end of the game.
 pub fn Season.play(edit self) {
   require @ending() is none
@@ -144,7 +150,13 @@ pub fn Season.play(edit self) {
   // It stops after the first hour that calls for it, and no sooner.
   claim every at in old @log.size..@log.size { stops_play(@log[at], at) == (at == @log.size - 1) }
 
+  // Every hour follows the plan, which stays in force.
+  claim every at in old @log.size..@log.size { @log[at].follows(old @plan) }
+  claim @plan == Plan { ..old @plan, repairs: @plan.repairs }
+
   loop {
+    invariant @plan == Plan { ..old @plan, repairs: @plan.repairs }
+    invariant every at in old @log.size..@log.size { @log[at].follows(old @plan) }
     invariant (old @log).is_prefix_of(@log) and @log.size < days * 24
     invariant every at in old @log.size..@log.size { not stops_play(@log[at], at) }
 
