@@ -35,7 +35,7 @@ pub spec fn Plan.is_due(self, at: Int, hour: Int) -> Bool {
   @repairs.get(at) is some(some(from)) and from <= hour
 }
 
-spec fn Plan.is_booked_before(self, a: Int, b: Int) -> Bool {
+pub spec fn Plan.is_booked_before(self, a: Int, b: Int) -> Bool {
   @repairs.get(b) is some(some(from)) and @is_due(a, from - 1)
 }
 

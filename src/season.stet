@@ -109,6 +109,8 @@ fn follow_plan(edit island: Island, edit plan: Plan, hour: Hour, sky: Sky, luck:
   claim result.report.hour == hour and result.report.sky == sky
   claim result.keeps_rules() and result.follows(old plan)
   claim plan == Plan { ..old plan, repairs: plan.repairs }
+  claim result.sends_crew_in_turn(old plan, [])
+    and keeps_bookings(old plan, [result], hour == 23, plan)
 
   before = copy island
   orders = plan.orders(hour)
@@ -140,6 +142,36 @@ spec fn Entry.follows(self, plan: Plan) -> Bool {
   plan.calls_for(@report.hour, @orders) and @books.matches(@report)
 }
 
+spec fn Entry.begins_repair(self, at: Int) -> Bool {
+  @report.shift is some(shift) and shift.is_first and Int(shift.unit) == at
+}
+
+// The crew is sent for the earliest of the plan's bookings that are due, leaving out those that
+// they began in the `earlier` hours, and isn't sent if there's none.
+spec fn Entry.sends_crew_in_turn(self, plan: Plan, earlier: [Entry]) -> Bool {
+  unit = @orders.repair
+    else return every at in 0..unit_count { not is_waiting(plan, earlier, at, @report.hour) }
+
+  is_waiting(plan, earlier, Int(unit), @report.hour) and every at in 0..unit_count {
+    not (is_waiting(plan, earlier, at, @report.hour) and plan.is_booked_before(at, Int(unit)))
+  }
+}
+
+spec fn is_waiting(plan: Plan, earlier: [Entry], at: Int, hour: Hour) -> Bool {
+  plan.is_due(at, hour) and not earlier.any(entry => entry.begins_repair(at))
+}
+
+// A booking is used up when its repair begins, and is otherwise kept. At midnight it's a day older.
+spec fn keeps_bookings(before: Plan, played: [Entry], is_midnight: Bool, after: Plan) -> Bool {
+  every at in 0..unit_count {
+    if before.repairs[at] is some(from) and not played.any(entry => entry.begins_repair(at)) {
+      after.repairs[at] is some(kept) and kept == (if is_midnight { from - 24 } else { from })
+    } else {
+      after.repairs[at] is none
+    }
+  }
+}
+
 // Plays until midnight, a breakdown or the end of the game.
 pub fn Season.play(edit self) {
   require @ending() is none
@@ -154,11 +186,22 @@ pub fn Season.play(edit self) {
   claim every at in old @log.size..@log.size { @log[at].follows(old @plan) }
   claim @plan == Plan { ..old @plan, repairs: @plan.repairs }
 
+  // No repair is made up, done twice, put off or forgotten.
+  claim every at in old @log.size..@log.size {
+    @log[at].sends_crew_in_turn(old @plan, @log[old @log.size..at])
+  }
+
+  claim keeps_bookings(old @plan, @log[old @log.size..], @hour() == 0, @plan)
+
   loop {
     invariant @plan == Plan { ..old @plan, repairs: @plan.repairs }
     invariant every at in old @log.size..@log.size { @log[at].follows(old @plan) }
     invariant (old @log).is_prefix_of(@log) and @log.size < days * 24
     invariant every at in old @log.size..@log.size { not stops_play(@log[at], at) }
+    invariant keeps_bookings(old @plan, @log[old @log.size..], false, @plan)
+    invariant every at in old @log.size..@log.size {
+      @log[at].sends_crew_in_turn(old @plan, @log[old @log.size..at])
+    }
 
     @play_hour()
     has_failed = not @log[@log.size - 1].report.failures.is_empty()
