@@ -13,12 +13,43 @@ pub fn CutOrder.standard() -> CutOrder {
 
 // Moves a place to the front. The others stay in order.
 pub fn CutOrder.with_first(self, place: Place) -> CutOrder {
+  claim result.places[0] == place
+  claim every rank in 1..place_count {
+    has_moved = any at in rank..place_count { @places[at] == place }
+    result.places[rank] == @places[if has_moved { rank - 1 } else { rank }]
+  }
+
   var places = @places
   for at in reverse 1..place_count {
     if places[at] == place { places.swap(at - 1, at) }
   }
 
   CutOrder { places }
+}
+
+spec fn has_repeat(places: [Place]) -> Bool {
+  any a in 0..places.size {
+    any b in 0..a { places[a] == places[b] }
+  }
+}
+
+// The order begins with these places, as long as none is named twice.
+pub spec fn CutOrder.is_led_by(self, places: [Place]) -> Bool {
+  has_repeat(places) or every rank, place in places { @places.get(rank) == place }
+}
+
+pub fn CutOrder.led_by(self, places: [Place]) -> CutOrder {
+  claim result.is_led_by(places)
+
+  var order = copy self
+  for at, place in reverse places {
+    invariant has_repeat(places)
+      or every rank in 0..places.size - at { order.places.get(rank) == places[at + rank] }
+
+    order = order.with_first(place)
+  }
+
+  order
 }
 
 // The total demand of the places that are lit. Both arrays are indexed by Place.

@@ -138,7 +138,7 @@ spec fn stops_play(entry: Entry, at: Int) -> Bool {
 }
 
 // The hour was run as the plan has it, and priced by what happened in it.
-spec fn Entry.follows(self, plan: Plan) -> Bool {
+pub spec fn Entry.follows(self, plan: Plan) -> Bool {
   plan.calls_for(@report.hour, @orders) and @books.matches(@report)
 }
 

@@ -5,6 +5,7 @@ import ./crew
 import ./journal
 import ./machines { Unit }
 import ./manual
+import ./plan { Plan }
 import ./season { Entry, Season }
 import ./town { Hour }
 
@@ -12,16 +13,43 @@ pub data Reply { text: Text, is_last: Bool = false }
 
 pub fn respond(edit game: Season, line: Str) -> Reply {
   require game.ending() is none
+  claim if game.ending() is not none { result.is_last }
 
   command = commands.parse(line) catch mistake { return Reply { text: mistake.message } }
   text = obey(edit game, command)
   Reply { text, is_last: command is :quit or game.ending() is not none }
 }
 
+// A command changes its own part of the plan, and no other.
+spec fn is_carried_out(command: Command, game: Season, after: Plan) -> Bool {
+  var wanted = game.plan
+  match command {
+    :fire(unit, timetable) => wanted.is_lit[Int(unit)] = timetable
+    :charge(timetable) => wanted.is_charging = timetable
+    :repair(unit, hour) => {
+      from = hour else game.hour()
+      if from >= game.hour() and not game.is_in_repair(unit) { wanted.repairs[Int(unit)] = from }
+    }
+    :cancel_repair(unit) => if not game.is_in_repair(unit) { wanted.repairs[Int(unit)] = none }
+    :cut(places) => {
+      if not after.cut_order.is_led_by(places) { return false }
+      wanted.cut_order = after.cut_order
+    }
+    :go => wanted.repairs = after.repairs  // Season.play claims what becomes of these.
+    :plan | :status | :log(_) | :rules | :help | :quit => {}
+  }
+
+  after == wanted
+}
+
 fn obey(edit game: Season, command: Command) -> Text {
   // Only 'go' moves the game on, and looking leaves the plan alone too.
   claim if command is not :go { game.log == old game.log and game.island == old game.island }
   claim if command is :plan | :status | :log(_) | :rules | :help { identical(game, old game) }
+
+  // What the player orders is what the station does.
+  claim is_carried_out(command, old game, game.plan)
+  claim every at in old game.log.size..game.log.size { game.log[at].follows(old game.plan) }
 
   match command {
     :fire(unit, timetable) => {
@@ -42,7 +70,7 @@ fn obey(edit game: Season, command: Command) -> Text {
       with_outlook(game, "No repair is booked for {unit.title}.")
     }
     :cut(places) => {
-      for place in reverse places { game.plan.cut_order = game.plan.cut_order.with_first(place) }
+      game.plan.cut_order = game.plan.cut_order.led_by(places)
       order = game.plan.cut_order.places.map(place => place.title).join(", ")
       with_outlook(game, "Cut order: {order}.")
     }
