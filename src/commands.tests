@@ -36,3 +36,15 @@ expect timetable_text(during([0, 1, 5, 23])) == "5-6 23-2"
 test "any timetable reads back as it's shown" (timetable: Timetable) {
   expect parse("charge {timetable_text(timetable)}") == :charge(timetable)
 }
+
+test parse {
+  "go"     => :go
+  "plan"   => :plan
+  "status" => :status
+  "log"    => :log(none)
+  "log 3"  => :log(3)
+  "rules"  => :rules
+  "help"   => :help
+  "?"      => :help
+  "quit"   => :quit
+}

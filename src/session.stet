@@ -14,6 +14,7 @@ pub data Reply { text: Text, is_last: Bool = false }
 pub fn respond(edit game: Season, line: Str) -> Reply {
   require game.ending() is none
   claim if game.ending() is not none { result.is_last }
+  claim commands.parse(line) returns _ or identical(game, old game)
 
   command = commands.parse(line) catch mistake { return Reply { text: mistake.message } }
   text = obey(edit game, command)

@@ -79,3 +79,65 @@ test "a machine that breaks before its overhaul still calls for the crew" {
 
   expect text.ends_with("' to send the crew.")
 }
+
+// Returns a game that a breakdown has stopped partway through a day, and the broken machine.
+fn stopped_game() -> (Season, Unit) {
+  var game = Season(1)
+  game.plan.is_lit[1] = plan.all_day
+  while game.hour() == 0 { game.play() }
+  broken = game.island.machines.first_where(each => each.is_broken) else panic("one has broken")
+  (game, broken.unit)
+}
+
+test "a stopped day goes on under the new plan, and the crew can be sent at once" {
+  var (game, unit) = stopped_game()
+  at = game.log.size
+  _ = respond(edit game, each("repair {unit.name}", "repair {unit.name} {game.hour()}"))
+  _ = respond(edit game, "fire diesel all")
+  _ = respond(edit game, "cut harbor")
+  _ = respond(edit game, "go")
+  entry = game.log[at]
+  expect entry.report.shift?.unit == unit and entry.report.fuel[2] > 0
+  expect entry.orders.cut_order.places[0] == :harbor
+}
+
+test "the log and the preview of a stopped day meet at the present hour" {
+  var (game, _) = stopped_game()
+  day = game.day() + 1
+  expect first_line(edit game, each("log", "log {day}")) == "--- The log of day {day} ---"
+  expect first_line(edit game, "plan") == "--- The plan, by the forecast, for day {day} ---"
+  expect hours_shown(edit game, "log") + hours_shown(edit game, "plan")
+    == List.filled_by(24, hour => hour)
+}
+
+test "an earlier day's log has just that day" {
+  var (game, _) = stopped_game()
+  expect game.day() > 1 and hours_shown(edit game, "log 1") == List.filled_by(24, hour => hour)
+}
+
+fn hours_shown(edit game: Season, line: Str) -> List<Int> {
+  respond(edit game, line).text.lines().filter_map(row => row.first_bytes(2).to_int())
+}
+
+test "a repair can't be canceled before its last hour, and can be booked again after it" {
+  for (start, reply) in [
+    (23, "Diesel is in pieces, so the crew has to finish."),
+    (22, "No repair is booked for Diesel."),
+  ] {
+    var game = Season(1)
+    _ = respond(edit game, "repair d {start}")
+    expect not respond(edit game, "go").text.contains("is broken!")
+    expect first_line(edit game, "repair d off") == reply
+    expect first_line(edit game, "repair d").starts_with("Diesel is booked") == (start == 22)
+  }
+}
+
+test "looking around, or a mistake, leaves the game just as it was" {
+  var (game, _) = stopped_game()
+  var untouched = copy game
+  line = each("plan", "status", "log", "log 99", "rules", "help", "go on", "cut h h", "repair a 0")
+  expect not respond(edit game, line).is_last and game.plan == untouched.plan
+  game.play()
+  untouched.play()
+  expect game.log == untouched.log
+}
