@@ -148,6 +148,26 @@ test "the preview is exact when the forecast is" {
   expect season.log == expected
 }
 
+test "the preview of a part of a day is exact too" {
+  var season = flat_out(1)
+  season.weather[1].actual = season.weather[1].forecast
+  for _ in 0..24 + 7 { season.play_hour() }
+  expected = season.preview()
+  season.play()
+  expect expected.size == 17 and season.log[24 + 7..] == expected
+}
+
+test "a seed's luck doesn't depend on the plan" (seed: Int) {
+  var busy = flat_out(seed), idle = Season(seed)
+  idle.plan.is_lit = [no_hours; 3]
+  for _ in 0..48 {
+    busy.play_hour()
+    idle.play_hour()
+  }
+
+  expect busy.dice.below(1_000_000_000) == idle.dice.below(1_000_000_000)
+}
+
 type Move =
   | fire(Unit, Hour, Hour, Bool)
   | charge(Hour, Bool)
@@ -157,6 +177,19 @@ type Move =
 
 // The warm-up, least, most and ramp of each machine, as README.md gives them.
 const ratings = [(5, 450, 1200, 200), (3, 250, 750, 250), (1, 100, 600, 600)]
+
+// The machine was wanted in this hour, and nothing befell it, whatever befell the others.
+fn was_left_to_run(entry: Entry, at: Size) -> Bool {
+  machine = entry.before.machines[at]
+  has_failed = entry.report.failures.any(failure => match failure {
+    :broke_down(unit, _) | :tripped(unit, _, _) => unit == machine.unit
+  })
+
+  entry.orders.is_lit[at]
+    and not machine.is_broken
+    and not has_failed
+    and entry.report.shift?.unit != machine.unit
+}
 
 // Checks the latest hour from the log alone, as a suspicious player would.
 fn audit(log: [Entry], order: [Place]) {
@@ -172,6 +205,10 @@ fn audit(log: [Entry], order: [Place]) {
   var possible = flow.wind + min(entry.before.charge, 600)
   for at, (warm_up, least, most, ramp) in ratings {
     output = flow.outputs[at]
+    if now >= warm_up and log.last_items(warm_up + 1).all(each => was_left_to_run(each, at)) {
+      expect output > 0
+    }
+
     if output == 0 { continue }
     expect at == 0 or now >= warm_up  // Only Agnes is warm when the season opens.
     expect log.last_items(warm_up + 1).all(each => each.report.fuel[at] > 0)

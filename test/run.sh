@@ -18,6 +18,17 @@ grep -q '^Cuts in 0 of 336 hours' out
 # Each day's printed energy adds up.
 grep '^Energy' out | tr -d , | awk '$2 != $6 + $9 + $12 { bad = 1 } END { exit bad || NR != 14 }'
 
+# So does each printed hour's: the wind and the machines give what's used, stored and lost.
+grep '^[0-2][0-9] ' out |
+  awk '$6 + $7 + $8 + $9 != $4 + $10 + $12 { bad = 1 } END { exit bad || NR != 336 }'
+
+# The printed cash changes by just the printed sales and costs.
+tr -d , < out | awk '
+  BEGIN { cash = 40000 }
+  /^Money/ { cash += $2 - $5 - $8 - $11 }
+  /Cash: / { sub(/.*Cash: /, ""); shown++; if ($1 != cash) bad = 1 }
+  END { exit bad || shown < 15 }'
+
 # A very long line is one mistake, and the game goes on.
 { head -c 10000000 /dev/zero | tr '\0' x; printf '\nquit\n'; } | "$PROGRAM" > out
 grep -q "^I don't follow" out
