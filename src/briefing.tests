@@ -48,3 +48,44 @@ test "each ending has its verdict" {
   expect verdict(game, :bankrupt).starts_with("YOU LOSE. The cash box is empty")
   expect verdict(game, :out_of_patience(:farms)).starts_with("YOU LOSE. The Farms ran out")
 }
+
+test "the outlook foresees bankruptcy on the morning of it" {
+  var game = Season(1), last_outlook = ""
+  game.plan.is_lit = [plan.all_day; 3]
+  expect not outlook(game).contains("BANKRUPT")
+  while game.ending() is none {
+    for at, machine in game.island.machines {
+      if machine.is_broken and not game.is_in_repair(machine.unit) {
+        game.plan.repairs[at] = game.hour()
+      }
+    }
+
+    last_outlook = outlook(game)
+    game.play()
+  }
+
+  expect game.ending() == :bankrupt and last_outlook.ends_with("BANKRUPT at midnight.")
+}
+
+test "each state of a machine is shown" {
+  game = Season(1)
+  var bertha = Machine.cold(:bertha), states = List<Text>()
+  bertha.light()
+  for _ in 0..4 {
+    _ = bertha.work(bertha.band().low)
+    states.push(machine_state(game, bertha))
+  }
+
+  expect states == ["warm in 2 h", "warm in 1 h", "warm", "making 250 kW"]
+  bertha.break_down()
+  expect machine_state(game, bertha) == "BROKEN"
+}
+
+test "the verdict sums up the season" {
+  var game = Season(1)
+  game.plan.is_lit = [plan.all_day; 3]
+  game.play()
+  expect verdict(game, :ship_came).ends_with(
+    "Cuts in 0 of 24 hours. Average patience: 62. Cash: {game.cash.with_commas()} crowns."
+  )
+}

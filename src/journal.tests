@@ -72,3 +72,35 @@ test "an outage's causes are given again only when they change" {
   text = hours(entries, [breezy; 24]).join("\n")
   expect text.count("CUT") == 4 and text.count("Why: there's less wind than forecast") == 3
 }
+
+test "an outage is blamed on just what held the supply down" {
+  bitter = Sky { wind_speed: 0, temperature: -40 }
+  entries = played(List.filled(6, (bitter, good_luck, firing([true, true, true]))))
+  expect shortage_causes(entries[0], 0)
+    == ["Agnes is still building up steam", "Bertha is warming up", "Diesel is warming up"]
+
+  // She can't reach her 1,200 kW in an hour from 970, but she can from 1,070.
+  expect shortage_causes(bad_night()[3], 0).has("Agnes is still building up steam")
+  expect not shortage_causes(bad_night()[4], 0).has("Agnes is still building up steam")
+}
+
+test "an outage is explained even when nothing has gone wrong" {
+  mild = Sky { wind_speed: 150, temperature: 14 }
+  var script = List.filled(13, (mild, good_luck, firing([true, true, true])))
+  for temperature in [-5, -15, -15, -40] {
+    script.push((Sky { wind_speed: 0, temperature }, good_luck, firing([true, true, true])))
+  }
+
+  entry = played(script)[16]
+  expect entry.report.is_dark.has(true)
+  expect shortage_causes(entry, 0) == ["the town wants more than the whole station can give"]
+}
+
+test "the log says when a repair begins and when it ends" {
+  entries = played([
+    (breezy, good_luck, firing([true, false, false], :diesel)),
+    (breezy, good_luck, firing([true, false, false])),
+  ])
+  expect event_notes(entries[0]) == ["The crew starts on Diesel. Parts cost 2,000."]
+  expect event_notes(entries[1]) == ["Diesel is as good as new, and cold."]
+}
