@@ -68,6 +68,7 @@ pub fn strike(edit machines: [Machine; unit_count], luck: Luck, cushion: Size) -
 
   while machines.find_where(machine => machine.output > 0 and jolt > tolerance(machine))
       is some(at) {
+    decreases total_output(machines)
     invariant jolt == total_output(old machines) - total_output(machines) - cushion
     invariant every other in 0..unit_count {
       before = old machines[other]

@@ -110,6 +110,7 @@ fn spend_hour(edit town: [Neighborhood; place_count], hour: Hour, is_dark: [Bool
 }
 
 pub fn Island.run_hour(edit self, hour: Hour, sky: Sky, luck: Luck, orders: Orders) -> Report {
+  claim terminates
   claim result.hour == hour and result.sky == sky
   claim rules.conserves_energy(old self, result, self)
   claim rules.keeps_machines_within_limits(old self, result, self)

@@ -175,6 +175,8 @@ spec fn keeps_bookings(before: Plan, played: [Entry], is_midnight: Bool, after: 
 // Plays until midnight, a breakdown or the end of the game.
 pub fn Season.play(edit self) {
   require @ending() is none
+  proved require @ending() is none  // So no game is played on after its end.
+  claim terminates
 
   // It adds to the log, and never rewrites it.
   claim @log.size > old @log.size and (old @log).is_prefix_of(@log)
@@ -194,6 +196,7 @@ pub fn Season.play(edit self) {
   claim keeps_bookings(old @plan, @log[old @log.size..], @hour() == 0, @plan)
 
   loop {
+    decreases days * 24 - @log.size
     invariant @plan == Plan { ..old @plan, repairs: @plan.repairs }
     invariant every at in old @log.size..@log.size { @log[at].follows(old @plan) }
     invariant (old @log).is_prefix_of(@log) and @log.size < days * 24

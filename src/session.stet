@@ -13,6 +13,7 @@ pub data Reply { text: Text, is_last: Bool = false }
 
 pub fn respond(edit game: Season, line: Str) -> Reply {
   require game.ending() is none
+  proved require game.ending() is none
   claim if game.ending() is not none { result.is_last }
   claim commands.parse(line) returns _ or identical(game, old game)
 
@@ -44,6 +45,8 @@ spec fn is_carried_out(command: Command, game: Season, after: Plan) -> Bool {
 }
 
 fn obey(edit game: Season, command: Command) -> Text {
+  proved require game.ending() is none
+
   // Only 'go' moves the game on, and looking leaves the plan alone too.
   claim if command is not :go { game.log == old game.log and game.island == old game.island }
   claim if command is :plan | :status | :log(_) | :rules | :help { identical(game, old game) }
@@ -115,6 +118,8 @@ fn past_log(game: Season, number: Int?) -> Text {
 }
 
 fn go(edit game: Season) -> Text {
+  proved require game.ending() is none
+
   day = game.day()
   from = game.hour()
   game.play()
