@@ -20,8 +20,11 @@
 
 ## Other rules
 - A day that stops for a breakdown goes on from the next hour, under whatever the plan says by then.
-- A tripped machine relights by itself. A broken one waits for the crew, and loses its warmth.
+- A tripped machine relights by itself, and the trip wears it. A broken one waits for the crew. Both
+  lose their warmth.
+- The battery cushions a breakdown by what it could give in that hour, so an empty one doesn't.
 - A machine that's put out, breaks or trips drops to nothing at once, whatever its hourly change.
+  One that has just warmed up can go straight to its least output.
 - The crew does one job at a time, earliest booking first. A booking that's still waiting at
   midnight is due at 00:00, and keeps its place in the queue. Bookings for the same hour go Agnes,
   Bertha, then the diesel. An hour that has passed can't be booked.
@@ -29,4 +32,5 @@
   canceled. Mending a breakdown takes twice the hours of an overhaul, and five times the parts.
 - The turbines stop in a gale. Wind that nobody can use counts as supplied and lost.
 - Running out of patience ends the game in that hour. Debt at the last midnight is still a loss.
+  Exactly 0 crowns isn't debt. If both run out in the same hour, the verdict names the patience.
 - The game exits with 0 whether it's won, lost or given up, and at the end of its input.

@@ -26,7 +26,8 @@ Each morning shows the station, the town and an imperfect forecast. Change the p
 | Diesel | 1 h | 100 to 600 kW | any | Burns more money than it earns |
 
 ## What's proved
-These hold for every hour that's run, whatever the plan, the weather and the failures:
+A season's log has every hour in turn, under that hour's real weather, and each hour starts from the
+island that the last one left. These hold for all of them, whatever the plan and the failures:
 - The energy from the wind, the generators and the battery equals what the lit neighborhoods use,
   plus what's stored and lost. The battery's charge changes by just what's stored and drawn.
 - A generator makes nothing until it's warm, and it only warms by burning fuel, an hour at a time.
@@ -34,15 +35,44 @@ These hold for every hour that's run, whatever the plan, the weather and the fai
 - Nobody is cut unless everyone earlier in the order is cut too. The last place that was cut
   couldn't have been served along with the rest, by all that the wind, the battery and the running
   machines could give.
+- A machine that you fire warms up on time and then runs, unless it's broken, trips or is under
+  repair itself. It trips just when the power that the others lost is more than it can take, after
+  a cushion of no more than the battery holds.
+- The battery keeps to its rate, and is only drawn on when the running machines are giving their
+  all. They work harder to fill it in your charging hours, and in no others.
+- The crew finishes one job before it starts another, and a job's parts are paid for once.
 - Each dark hour puts a neighborhood an hour behind, and it asks for more than usual while it's
-  behind.
+  behind. A dark hour costs it patience, and a lit one never does.
 
-Your cash always equals what you began with, plus the sales and less the costs recorded for each
-hour. Only `go` changes the island or the log, and `plan`, `status` and `log` change nothing at all.
+And of the game as a whole:
+- `fire`, `charge`, `repair` and `cut` each make their own change to the plan, and no other. Every
+  hour that `go` plays follows the plan's firing hours, charging hours and order of cuts.
+- A free crew takes the earliest booking that's due. No booking is lost, or carried out twice.
+- Your cash equals what you began with, plus the sales and less the costs recorded for each hour.
+  Those are the prices of the power used, the fuel burned, the parts and the wages.
+- The game is lost just when a neighborhood has no patience left, or you're in debt at a midnight,
+  even the last. It's won just when 14 days pass without that.
+- `go` stops after the first hour that ends the day, breaks a machine or ends the game, and no
+  sooner. No game is played on after its end.
+- Only `go` changes the island or the log. `plan`, `status`, `log` and a line that isn't understood
+  change nothing at all.
+
+### Where the proofs stop
+- They begin at a command that has been read, and end at the log's entries, before those are printed.
+- They say nothing about a call that crashes.
+- They take the game's numbers as given: the machines' ratings, the prices, the opening island, and
+  the formulas for the wind's power, a place's usual demand, the odds of a breakdown and the jolt
+  that a machine can take.
+- A machine is proved to break down only on a bad roll while it runs. Rolling the dice isn't covered.
 
 ## What's only tested
-The weather and the wind's power, breakdowns and trips, repairs, patience, how much hungrier each
-blackout leaves a place, how each hour is priced, the endings, reading commands into a plan, all
-that's printed, that a seed repeats, and that the game doesn't crash. Generated seasons are audited
-hour by hour from their logs. Scripted keepers show that care usually wins, and that doing nothing or
-firing everything loses.
+Reading commands, all that's printed, the preview of a plan, the numbers and formulas above, and the
+weather. So are the amounts of fuel, wear, patience and extra hunger, the order of the places that a
+`cut` doesn't name, that a seed repeats, and that the game doesn't crash. Generated seasons are
+audited hour by hour from their logs, and one season's energy and cash from what the built game
+prints. Scripted keepers show that care usually wins, and that doing nothing or firing everything
+loses.
+
+## What's checked as it runs
+Where the compiler can't prove that a number stays in its range, as the battery's charge has to, or
+that an order of cuts has each place once, the game checks, and would stop if it didn't.

@@ -1,6 +1,6 @@
 // The rules that every hour keeps, in terms of the island before it, the player's orders, the
-// report and the island after it. Only claims use these, so they don't share the code that they
-// judge.
+// report and the island after it. These are for claims alone: if the game's code shared one, a slip
+// in it would go unnoticed.
 import ./crew { Shift }
 import ./cuts
 import ./failures { Failure }
