@@ -58,12 +58,12 @@ And of the game as a whole:
   change nothing at all.
 
 ### Where the proofs stop
-- They begin at a command that has been read, and end at the log's entries, before those are printed.
+- They begin at a command that has been read, and end at the log's entries, before printing.
 - They say nothing about a call that crashes.
 - They take the game's numbers as given: the machines' ratings, the prices, the opening island, and
   the formulas for the wind's power, a place's usual demand, the odds of a breakdown and the jolt
   that a machine can take.
-- A machine is proved to break down only on a bad roll while it runs. Rolling the dice isn't covered.
+- A machine is proved to break down only on a bad roll while it runs. The dice are only tested.
 
 ## What's only tested
 Reading commands, all that's printed, the preview of a plan, the numbers and formulas above, and the

@@ -138,7 +138,7 @@ spec fn stops_play(entry: Entry, at: Int) -> Bool {
 }
 
 // The hour was run as the plan has it, and priced by what happened in it.
-pub spec fn Entry.follows(self, plan: Plan) -> Bool {
+spec fn Entry.follows(self, plan: Plan) -> Bool {
   plan.calls_for(@report.hour, @orders) and @books.matches(@report)
 }
 
@@ -172,28 +172,32 @@ spec fn keeps_bookings(before: Plan, played: [Entry], is_midnight: Bool, after: 
   }
 }
 
+pub spec fn is_one_go(before: Season, after: Season) -> Bool {
+  // It adds to the log, and never rewrites it.
+  start = before.log.size
+  log = after.log
+  if log.size <= start or not before.log.is_prefix_of(log) { return false }
+
+  // It stops after the first hour that calls for it, and no sooner.
+  stops_in_time = every at in start..log.size { stops_play(log[at], at) == (at == log.size - 1) }
+
+  // Every hour follows the plan, which stays in force.
+  follows_plan = every at in start..log.size { log[at].follows(before.plan) }
+  keeps_plan = after.plan == Plan { ..before.plan, repairs: after.plan.repairs }
+
+  // No repair is made up, done twice, put off or forgotten.
+  repairs_in_turn = keeps_bookings(before.plan, log[start..], log.size % 24 == 0, after.plan)
+    and every at in start..log.size { log[at].sends_crew_in_turn(before.plan, log[start..at]) }
+
+  stops_in_time and follows_plan and keeps_plan and repairs_in_turn
+}
+
 // Plays until midnight, a breakdown or the end of the game.
 pub fn Season.play(edit self) {
   require @ending() is none
   proved require @ending() is none  // So no game is played on after its end.
   claim terminates
-
-  // It adds to the log, and never rewrites it.
-  claim @log.size > old @log.size and (old @log).is_prefix_of(@log)
-
-  // It stops after the first hour that calls for it, and no sooner.
-  claim every at in old @log.size..@log.size { stops_play(@log[at], at) == (at == @log.size - 1) }
-
-  // Every hour follows the plan, which stays in force.
-  claim every at in old @log.size..@log.size { @log[at].follows(old @plan) }
-  claim @plan == Plan { ..old @plan, repairs: @plan.repairs }
-
-  // No repair is made up, done twice, put off or forgotten.
-  claim every at in old @log.size..@log.size {
-    @log[at].sends_crew_in_turn(old @plan, @log[old @log.size..at])
-  }
-
-  claim keeps_bookings(old @plan, @log[old @log.size..], @hour() == 0, @plan)
+  claim is_one_go(old self, self)
 
   loop {
     decreases days * 24 - @log.size

@@ -53,7 +53,7 @@ fn obey(edit game: Season, command: Command) -> Text {
 
   // What the player orders is what the station does.
   claim is_carried_out(command, old game, game.plan)
-  claim every at in old game.log.size..game.log.size { game.log[at].follows(old game.plan) }
+  claim if command is :go { season.is_one_go(old game, game) }
 
   match command {
     :fire(unit, timetable) => {
