@@ -35,6 +35,12 @@ test "a sound plan's outlook names its tightest hour" {
   expect outlook(game).contains(" kW to spare at 00:00; ")
 }
 
+test "cuts in the first and last hours of today aren't shown as one that runs into tomorrow" {
+  var game = Season(303)
+  game.plan.is_lit[0] = plan.no_hours
+  expect outlook(game).starts_with("If the forecast holds: CUTS at 0-1 6-24; ")
+}
+
 test "the outlook warns of bankruptcy" {
   game = Season(1)
   hours = game.preview().first_items(1)
