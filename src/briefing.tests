@@ -41,6 +41,33 @@ test "cuts in the first and last hours of today aren't shown as one that runs in
   expect outlook(game).starts_with("If the forecast holds: CUTS at 0-1 6-24; ")
 }
 
+// The hours that an outlook names, as someone who reads it from left to right would take them.
+fn hours_named(outlook: Str) -> List<Int> {
+  if outlook.contains("CUTS all day") { return List.filled_by(24, hour => hour) }
+  (_, some(rest)) = outlook.cut_text("CUTS at ") else return []
+
+  var hours = List<Int>()
+  for span in rest.cut(';').0.words() {
+    [from, until] = span.split('-').filter_map(end => end.to_int()) else panic("it isn't a span")
+    for hour in from..until { hours.push(hour) }
+  }
+
+  hours
+}
+
+test "the outlook names just the hours with cuts, in the order that they come" (
+  seed: Int,
+  is_lit: [Timetable; 3],
+) {
+  var game = Season(seed)
+  game.plan.is_lit = is_lit
+  while game.ending() is none {
+    dark = game.preview().filter(entry => entry.report.is_dark.has(true))
+    expect hours_named(outlook(game)) == dark.map(entry => Int(entry.report.hour))
+    game.play()
+  }
+}
+
 test "the outlook warns of bankruptcy" {
   game = Season(1)
   hours = game.preview().first_items(1)
