@@ -7,7 +7,6 @@ import ./failures
 import ./grid
 import ./journal
 import ./machines { Machine }
-import ./plan { Timetable }
 import ./season { Ending, Entry, Season }
 import ./town { Neighborhood }
 
@@ -93,24 +92,26 @@ fn forecast(game: Season) -> Text {
   unicode.format_table(rows, List.filled_by(10, at => if at < 2 { :left } else { :right }))
 }
 
-fn hours_where(entries: [Entry], holds: fn(Entry) -> Bool) -> Timetable {
-  var timetable = plan.no_hours
-  for entry in entries { timetable[entry.report.hour] = holds(entry) }
-  timetable
+// Each run of hours with cuts, earliest first. Unlike a timetable's, none wraps past midnight.
+fn outages(entries: [Entry]) -> List<Text> {
+  entries
+    .chunks_by(entry => entry.report.has_cuts())
+    .filter(run => run[0].report.has_cuts())
+    .map(run => "{run[0].report.hour}-{run[0].report.hour + run.size}")
 }
 
 // How the plan would do over the rest of today.
 pub fn outlook(game: Season) -> Text {
   entries = game.preview()
-  dark = hours_where(entries, entry => entry.report.is_dark.has(true))
+  dark_hours = entries.count(entry => entry.report.has_cuts())
   profit = entries.sum(entry => entry.books.profit())
   tightest = entries.min_by(entry => entry.report.spare()) else panic("a day has an hour left")
-  supply = if dark == plan.no_hours {
+  supply = if dark_hours == 0 {
     "no cuts, {tightest.report.spare()} kW to spare at {tightest.report.hour.zero_pad(2)}:00"
-  } else if dark == plan.all_day {
+  } else if dark_hours == 24 {
     "CUTS all day"
   } else {
-    "CUTS at {timetable_text(dark)}"
+    "CUTS at {outages(entries).join(" ")}"
   }
 
   "If the forecast holds: {supply}; {journal.signed(profit)} crowns."
@@ -153,7 +154,7 @@ pub fn verdict(game: Season, ending: Ending) -> Text {
       "YOU LOSE. The {place.title} ran out of patience, and the council " + "takes your keys."
   }
 
-  dark_hours = game.log.count(entry => entry.report.is_dark.has(true))
+  dark_hours = game.log.count(entry => entry.report.has_cuts())
   "{story}\nCuts in {dark_hours} of {game.log.size} hours. "
     + "Average patience: {patience}. Cash: {game.cash.with_commas()} crowns."
 }

@@ -58,6 +58,8 @@ pub data Report {
 // This is negative when supply fell short.
 pub fn Report.spare(self) -> Int { @limit - @demands.sum() }
 
+pub fn Report.has_cuts(self) -> Bool { @is_dark.has(true) }
+
 fn tend_fires(edit machines: [Machine; unit_count], is_lit: [Bool; unit_count]) {
   for at in 0..unit_count {
     if is_lit[at] { machines[at].light() } else { machines[at].put_out() }

@@ -176,7 +176,7 @@ pub fn hours(entries: [Entry], forecast: [Sky; 24]) -> List<Text> {
   var lines: List<Text> = [row(columns.map(column => column.0))], last_causes = List<Text>()
   for entry in entries {
     var notes = event_notes(entry), causes = List<Text>()
-    if entry.report.is_dark.has(true) {
+    if entry.report.has_cuts() {
       notes.push(cut_note(entry))
       causes = shortage_causes(entry, forecast[entry.report.hour].wind_power())
       if causes != last_causes { notes.push("Why: {causes.join("; ")}.") }
