@@ -141,3 +141,9 @@ test "looking around, or a mistake, leaves the game just as it was" {
   untouched.play()
   expect game.log == untouched.log
 }
+
+test "a cut that the preview didn't foresee is blamed on the cold that caused it" {
+  var game = Season(227)
+  expect respond(edit game, "charge all").text.contains("no cuts")
+  expect respond(edit game, "go").text.contains("Why: it's colder than forecast; Bertha isn't lit;")
+}
