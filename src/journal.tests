@@ -84,6 +84,31 @@ test "an outage is blamed on just what held the supply down" {
   expect not shortage_causes(bad_night()[4], 0).has("Agnes is still building up steam")
 }
 
+// The first hour of a station whose fires are all out.
+fn unfired(sky: Sky) -> Entry { played([(sky, good_luck, firing([false, false, false]))])[0] }
+
+// Each part of the sky is put back to its forecast in turn, to see whether it made things worse.
+test "an outage is blamed on each way in which the weather was worse than forecast" (
+  sky: Sky,
+  forecast: Sky,
+) {
+  entry = unfired(sky)
+  if not entry.report.has_cuts() { return }
+
+  why = hours([entry], [forecast; 24]).join(" ").words().list().join(" ")
+  spare = entry.report.spare()
+  was_colder = unfired(Sky { ..sky, temperature: forecast.temperature }).report.spare() > spare
+  was_calmer = unfired(Sky { ..sky, wind_speed: forecast.wind_speed }).report.spare() > spare
+  expect why.contains("colder than forecast") == was_colder
+  expect why.contains("less wind than forecast") == (was_calmer and not sky.is_stormy())
+  expect why.contains("a gale has stopped") == sky.is_stormy()
+
+  // This also covers any kind of weather that's added later.
+  if unfired(forecast).report.spare() > spare {
+    expect why.contains("than forecast") or sky.is_stormy()
+  }
+}
+
 test "an outage is explained even when nothing has gone wrong" {
   mild = Sky { wind_speed: 150, temperature: 14 }
   var script = List.filled(13, (mild, good_luck, firing([true, true, true])))
