@@ -1,8 +1,10 @@
 // The hourly log, which also shows the preview of a plan.
 import ./failures { Failure }
 import ./grid
+import ./island { Report }
 import ./machines { Fuel, Unit }
 import ./season { Entry }
+import ./town { Place }
 import ./weather { Sky }
 
 const columns: List<(Text, Int)> = [
@@ -99,15 +101,24 @@ fn failure_note(failure: Failure) -> Text {
   }
 }
 
+// A mild hour needs no heating, even if it's cooler than forecast.
+fn needs_more_heating(report: Report, forecast: Sky) -> Bool {
+  Place.all.any(place => {
+    place.usual_demand(report.hour, report.sky.temperature)
+      > place.usual_demand(report.hour, forecast.temperature)
+  })
+}
+
 // Everything that held the supply down or pushed the demand up.
-fn shortage_causes(entry: Entry, forecast_wind: Size) -> List<Text> {
+fn shortage_causes(entry: Entry, forecast: Sky) -> List<Text> {
   var causes = List<Text>()
   if entry.report.sky.is_stormy() {
     causes.push("a gale has stopped the turbines")
-  } else if entry.report.flow.wind < forecast_wind {
+  } else if entry.report.flow.wind < forecast.wind_power() {
     causes.push("there's less wind than forecast")
   }
 
+  if needs_more_heating(entry.report, forecast) { causes.push("it's colder than forecast") }
   for unit in Unit.all {
     match activity(entry, unit) {
       :running(_) => if entry.before.machines[Int(unit)].band().high < unit.most {
@@ -178,7 +189,7 @@ pub fn hours(entries: [Entry], forecast: [Sky; 24]) -> List<Text> {
     var notes = event_notes(entry), causes = List<Text>()
     if entry.report.has_cuts() {
       notes.push(cut_note(entry))
-      causes = shortage_causes(entry, forecast[entry.report.hour].wind_power())
+      causes = shortage_causes(entry, forecast[entry.report.hour])
       if causes != last_causes { notes.push("Why: {causes.join("; ")}.") }
     }
 

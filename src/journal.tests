@@ -76,12 +76,12 @@ test "an outage's causes are given again only when they change" {
 test "an outage is blamed on just what held the supply down" {
   bitter = Sky { wind_speed: 0, temperature: -40 }
   entries = played(List.filled(6, (bitter, good_luck, firing([true, true, true]))))
-  expect shortage_causes(entries[0], 0)
+  expect shortage_causes(entries[0], bitter)
     == ["Agnes is still building up steam", "Bertha is warming up", "Diesel is warming up"]
 
   // She can't reach her 1,200 kW in an hour from 970, but she can from 1,070.
-  expect shortage_causes(bad_night()[3], 0).has("Agnes is still building up steam")
-  expect not shortage_causes(bad_night()[4], 0).has("Agnes is still building up steam")
+  expect shortage_causes(bad_night()[3], calm).has("Agnes is still building up steam")
+  expect not shortage_causes(bad_night()[4], calm).has("Agnes is still building up steam")
 }
 
 // The first hour of a station whose fires are all out.
@@ -118,7 +118,8 @@ test "an outage is explained even when nothing has gone wrong" {
 
   entry = played(script)[16]
   expect entry.report.is_dark.has(true)
-  expect shortage_causes(entry, 0) == ["the town wants more than the whole station can give"]
+  expect shortage_causes(entry, entry.report.sky)
+    == ["the town wants more than the whole station can give"]
 }
 
 test "the log says when a repair begins and when it ends" {
