@@ -45,8 +45,9 @@ island that the last one left. These hold for all of them, whatever the plan and
   behind. A dark hour costs it patience, and a lit one never does.
 
 And of the game as a whole:
-- `fire`, `charge`, `repair` and `cut` each make their own change to the plan, and no other. Every
-  hour that `go` plays follows the plan's firing hours, charging hours and order of cuts.
+- `fire`, `charge`, `repair` and `cut` each make their own change to the plan, and no other. The
+  places that a `cut` doesn't name stay in the order that they had.
+- Every hour that `go` plays follows the plan's firing hours, charging hours and order of cuts.
 - A free crew takes the earliest booking that's due. No booking is lost, or carried out twice.
 - Your cash equals what you began with, plus the sales and less the costs recorded for each hour.
   Those are the prices of the power used, the fuel burned, the parts and the wages.
@@ -67,8 +68,8 @@ And of the game as a whole:
 
 ## What's only tested
 Reading commands, all that's printed, the preview of a plan, the numbers and formulas above, and the
-weather. So are the amounts of fuel, wear, patience and extra hunger, the order of the places that a
-`cut` doesn't name, that a seed repeats, and that the game doesn't crash. Generated seasons are
+weather. So are the amounts of fuel, wear, patience and extra hunger,
+that a seed repeats, and that the game doesn't crash. Generated seasons are
 audited hour by hour from their logs, and one season's energy and cash from what the built game
 prints. Scripted keepers show that care usually wins, and that doing nothing or firing everything
 loses.

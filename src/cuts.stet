@@ -38,13 +38,29 @@ pub spec fn CutOrder.is_led_by(self, places: [Place]) -> Bool {
   has_repeat(places) or every rank, place in places { @places.get(rank) == place }
 }
 
+spec fn CutOrder.cuts_before(self, first: Place, second: Place) -> Bool {
+  any a in 0..place_count {
+    any b in 0..a { @places[b] == first and @places[a] == second }
+  }
+}
+
+// The places that aren't `named` are in the same order as they were `before`.
+pub spec fn CutOrder.keeps_the_rest(self, before: CutOrder, named: [Place]) -> Bool {
+  every first: Place, second: Place {
+    named.has(first)
+      or named.has(second)
+      or @cuts_before(first, second) == before.cuts_before(first, second)
+  }
+}
+
 pub fn CutOrder.led_by(self, places: [Place]) -> CutOrder {
-  claim result.is_led_by(places)
+  claim result.is_led_by(places) and result.keeps_the_rest(self, places)
 
   var order = copy self
   for at, place in reverse places {
     invariant has_repeat(places)
       or every rank in 0..places.size - at { order.places.get(rank) == places[at + rank] }
+    invariant order.keeps_the_rest(self, places)
 
     order = order.with_first(place)
   }

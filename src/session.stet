@@ -35,6 +35,7 @@ spec fn is_carried_out(command: Command, game: Season, after: Plan) -> Bool {
     :cancel_repair(unit) => if not game.is_in_repair(unit) { wanted.repairs[Int(unit)] = none }
     :cut(places) => {
       if not after.cut_order.is_led_by(places) { return false }
+      if not after.cut_order.keeps_the_rest(game.plan.cut_order, places) { return false }
       wanted.cut_order = after.cut_order
     }
     :go => wanted.repairs = after.repairs  // Season.play claims what becomes of these.

@@ -18,6 +18,12 @@ test "each change to the plan is confirmed, and reaches the station" {
   expect game.log[0].orders.cut_order.places[0] == :terraces
 }
 
+test "a second cut keeps the order that the first one gave the others" {
+  var game = Season(1)
+  _ = respond(edit game, "cut t h c")
+  expect first_line(edit game, "cut f") == "Cut order: Farms, Terraces, Harbor, Clinic, Market."
+}
+
 test "a repair can be canceled until it begins" {
   var game = Season(1)
   _ = respond(edit game, "repair d")
