@@ -54,7 +54,7 @@ And of the game as a whole:
 - The game is lost just when a neighborhood has no patience left, or you're in debt at a midnight,
   even the last. It's won just when 14 days pass without that.
 - `go` stops after the first hour that ends the day, breaks a machine or ends the game, and no
-  sooner. No game is played on after its end.
+  sooner. No game is played on after its end, and no command but `quit` closes it sooner.
 - Only `go` changes the island or the log. `plan`, `status`, `log` and a line that isn't understood
   change nothing at all.
 

@@ -14,8 +14,14 @@ pub data Reply { text: Text, is_last: Bool = false }
 pub fn respond(edit game: Season, line: Str) -> Reply {
   require game.ending() is none
   proved require game.ending() is none
-  claim if game.ending() is not none { result.is_last }
-  claim commands.parse(line) returns _ or identical(game, old game)
+
+  // The game goes on until it's won, lost or given up, and a mistake changes nothing.
+  claim if commands.parse(line) returns command {
+    is_obeyed(command, old game, game)
+      and result.is_last == (command is :quit or game.ending() is not none)
+  } else {
+    identical(game, old game) and not result.is_last
+  }
 
   command = commands.parse(line) catch mistake { return Reply { text: mistake.message } }
   text = obey(edit game, command)
@@ -45,16 +51,20 @@ spec fn is_carried_out(command: Command, game: Season, after: Plan) -> Bool {
   after == wanted
 }
 
+// What the player orders is what the station does. Only 'go' moves the game on, and looking changes
+// nothing at all.
+spec fn is_obeyed(command: Command, before: Season, after: Season) -> Bool {
+  is_carried_out(command, before, after.plan) and match command {
+    :go => season.is_one_go(before, after)
+    :fire(_, _) | :charge(_) | :repair(_, _) | :cancel_repair(_) | :cut(_) =>
+      after.log == before.log and after.island == before.island
+    :plan | :status | :log(_) | :rules | :help | :quit => identical(after, before)
+  }
+}
+
 fn obey(edit game: Season, command: Command) -> Text {
   proved require game.ending() is none
-
-  // Only 'go' moves the game on, and looking leaves the plan alone too.
-  claim if command is not :go { game.log == old game.log and game.island == old game.island }
-  claim if command is :plan | :status | :log(_) | :rules | :help { identical(game, old game) }
-
-  // What the player orders is what the station does.
-  claim is_carried_out(command, old game, game.plan)
-  claim if command is :go { season.is_one_go(old game, game) }
+  claim is_obeyed(command, old game, game)
 
   match command {
     :fire(unit, timetable) => {
