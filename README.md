@@ -42,7 +42,8 @@ island that the last one left. These hold for all of them, whatever the plan and
   all. They work harder to fill it in your charging hours, and in no others.
 - The crew finishes one job before it starts another, and a job's parts are paid for once.
 - Each dark hour puts a neighborhood an hour behind, and it asks for more than usual while it's
-  behind. A dark hour costs it patience, and a lit one never does.
+  behind, and for more again after each blackout. A dark hour costs it patience, and a lit one never
+  does.
 
 And of the game as a whole:
 - `fire`, `charge`, `repair` and `cut` each make their own change to the plan, and no other. The

@@ -43,9 +43,10 @@ pub type Neighborhood {
 pub fn Neighborhood.new(place: Place) -> Neighborhood { Neighborhood { place } }
 
 // The percentage that's added to its demand while it catches up.
-pub fn Neighborhood.hunger(self) -> Size { @place.rebound + rebound_per_blackout * @blackouts }
+pub fn Neighborhood.hunger(self) -> Int { @place.rebound + rebound_per_blackout * @blackouts }
 
-// A place asks for more than usual while it's behind, and otherwise for just the usual.
+// A place asks for more than usual while it's behind, by its hunger to the next whole kW, and
+// otherwise for just the usual.
 pub spec fn is_due_demand(
   before: Neighborhood,
   hour: Hour,
@@ -53,7 +54,24 @@ pub spec fn is_due_demand(
   demand: Int,
 ) -> Bool {
   usual = before.place.usual_demand(hour, temperature)
-  if before.hours_behind > 0 { demand > usual } else { demand == usual }
+  if before.hours_behind == 0 { return demand == usual }
+  demand > usual and 0 <= 100 * (demand - usual) - usual * before.hunger() < 100
+}
+
+// Whatever the hour and the cold, a place that's catching up asks for more after each blackout.
+pub proof fn is_hungrier_after_each_blackout(
+  earlier: Neighborhood,
+  later: Neighborhood,
+  hour: Hour,
+  temperature: Celsius,
+  earlier_demand: Int,
+  later_demand: Int,
+) {
+  require later.place == earlier.place
+  require later.blackouts > earlier.blackouts and later.hours_behind > 0
+  require is_due_demand(earlier, hour, temperature, earlier_demand)
+  require is_due_demand(later, hour, temperature, later_demand)
+  claim later_demand > earlier_demand
 }
 
 pub fn Neighborhood.demand(self, hour: Hour, temperature: Celsius) -> Size {
