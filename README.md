@@ -37,7 +37,7 @@ island that the last one left. These hold for all of them, whatever the plan and
   machines could give.
 - A machine that you fire warms up on time and then runs, unless it's broken, trips or is under
   repair itself. It trips just when the power that the others lost is more than it can take, after
-  a cushion of no more than the battery holds.
+  a cushion of no more than the battery holds. Every trip goes back to a breakdown in that hour.
 - The battery keeps to its rate, and is only drawn on when the running machines are giving their
   all. They work harder to fill it in your charging hours, and in no others.
 - The crew finishes one job before it starts another, and a job's parts are paid for once.

@@ -48,8 +48,11 @@ pub fn strike(edit machines: [Machine; unit_count], luck: Luck, cushion: Size) -
         and lost_by_others(old machines, machines, at) - cushion > tolerance(before))
   }
 
+  claim is_chain(result, old machines, cushion)
+
   var failures = List<Failure>(), jolt = -cushion
   for at in 0..unit_count {
+    invariant is_chain(failures, old machines, cushion) and jolt == total_lost(failures) - cushion
     invariant every other in 0..unit_count {
       before = old machines[other]
       is_as_listed(failures, before, machines[other])
@@ -69,6 +72,7 @@ pub fn strike(edit machines: [Machine; unit_count], luck: Luck, cushion: Size) -
   while machines.find_where(machine => machine.output > 0 and jolt > tolerance(machine))
       is some(at) {
     decreases total_output(machines)
+    invariant is_chain(failures, old machines, cushion) and jolt == total_lost(failures) - cushion
     invariant jolt == total_output(old machines) - total_output(machines) - cushion
     invariant every other in 0..unit_count {
       before = old machines[other]
@@ -101,6 +105,31 @@ pub spec fn has_broken_down(failures: [Failure], unit: Unit) -> Bool {
 
 pub spec fn has_tripped(failures: [Failure], unit: Unit) -> Bool {
   failures.any(failure => failure is :tripped(which, _, _) and which == unit)
+}
+
+spec fn unit_and_loss(failure: Failure) -> (Unit, Int) {
+  match failure {
+    :broke_down(unit, lost) | :tripped(unit, lost, _) => (unit, lost)
+  }
+}
+
+spec fn total_lost(failures: [Failure]) -> Int { failures.sum(each => unit_and_loss(each).1) }
+
+// Each failure stops another running machine, and each trip is set off by those that came before
+// it. So two machines can't be each other's reason for tripping.
+pub spec fn is_chain(failures: [Failure], before: [Machine; unit_count], cushion: Int) -> Bool {
+  every at, failure in failures {
+    (unit, lost) = unit_and_loss(failure)
+    machine = before[Int(unit)]
+    lost > 0
+      and lost == machine.output
+      and every earlier in 0..at { unit_and_loss(failures[earlier]).0 != unit }
+      and match failure {
+        :broke_down(_, _) => true
+        :tripped(_, _, jolt) =>
+          jolt == total_lost(failures[..at]) - cushion and jolt > tolerance(machine)
+      }
+  }
 }
 
 // Nothing happens to a machine that the list doesn't tell. One that trips stays lit, and is worn.

@@ -155,7 +155,7 @@ pub spec fn trips_by_the_jolt(
 ) -> Bool {
   lost = before.machines.sum(machine => power_lost(machine, failed))
   cushion = min(before.charge, grid.battery_rate)
-  every at in 0..unit_count {
+  failures.is_chain(failed, before.machines, cushion) and every at in 0..unit_count {
     machine = before.machines[at]
     failures.has_tripped(failed, machine.unit)
       == (machine.output > 0
