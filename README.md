@@ -40,6 +40,8 @@ island that the last one left. These hold for all of them, whatever the plan and
   a cushion of no more than the battery holds. Every trip goes back to a breakdown in that hour.
 - The battery keeps to its rate, and is only drawn on when the running machines are giving their
   all. They work harder to fill it in your charging hours, and in no others.
+- A machine makes no more than it must while a cheaper one could take the load.
+- Running wears a machine, and standing cold doesn't. Only a finished repair takes the wear away.
 - The crew finishes one job before it starts another, and a job's parts are paid for once.
 - Each dark hour puts a neighborhood an hour behind, and it asks for more than usual while it's
   behind, and for more again after each blackout. A dark hour costs it patience, and a lit one never

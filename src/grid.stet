@@ -48,10 +48,19 @@ pub spec fn is_thrifty(charge: Charge, flow: Flow) -> Bool {
     and (flow.dumped == 0 or intake == battery_rate or charge + intake == battery_capacity)
 }
 
+// No machine is above the bottom of its band until the cheaper ones are at the top of theirs.
+spec fn is_cheapest_first(bands: [Band; unit_count], outputs: [Size; unit_count]) -> Bool {
+  every dearer in 0..unit_count {
+    outputs[dearer] == bands[dearer].low
+      or every cheaper in 0..dearer { outputs[cheaper] == bands[cheaper].high }
+  }
+}
+
 // Returns outputs that come as near to a total of `wanted` as the bands allow.
 fn load_machines(bands: [Band; unit_count], wanted: Int) -> [Size; unit_count] {
   claim every at in 0..unit_count { bands[at].low <= result[at] <= bands[at].high }
   claim result.sum() == max(bands.sum(band => band.low), min(wanted, bands.sum(band => band.high)))
+  claim is_cheapest_first(bands, result)
 
   var outputs: [Size; unit_count] = [0; unit_count]
   var left = max(wanted - bands.sum(band => band.low), 0)
@@ -72,6 +81,8 @@ pub fn dispatch(supply: Supply, load: Size, is_charging: Bool) -> Flow {
   claim every at in 0..unit_count {
     supply.bands[at].low <= result.outputs[at] <= supply.bands[at].high
   }
+
+  claim is_cheapest_first(supply.bands, result.outputs)
 
   // The battery stays within its limits.
   claim result.drawn <= min(supply.charge, battery_rate)

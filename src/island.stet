@@ -89,6 +89,7 @@ fn work_machines(
 
   claim every at in 0..unit_count {
     rules.is_within_limits(old machines[at], machines[at], outputs[at], result[at])
+      and rules.is_worn_by_use(old machines[at].wear, machines[at].wear, outputs[at], result[at])
       and machines[at].is_broken == old machines[at].is_broken
   }
 
@@ -119,6 +120,8 @@ pub fn Island.run_hour(edit self, hour: Hour, sky: Sky, luck: Luck, orders: Orde
   claim rules.cuts_only_as_needed(old self, orders, result)
   claim rules.holds_no_machine_back(old self, orders, result, self)
   claim rules.uses_the_battery_well(old self, orders, result.flow)
+  claim rules.burns_the_cheapest_fuel(old self, result.flow)
+  claim rules.wears_until_repaired(old self, result, self)
   claim rules.makes_up_for_blackouts(old self, result, self)
 
   // Only a bad roll breaks a machine.
@@ -148,6 +151,22 @@ pub fn Island.run_hour(edit self, hour: Hour, sky: Sky, luck: Luck, orders: Orde
 
   prove rules.trips_by_the_jolt(old self, orders, @shift, failed)
 
+  prove every at in 0..unit_count {
+    before = old @machines[at]
+    machine = @machines[at]
+    machine.wear >= before.wear and (machine.is_lit or machine.wear == before.wear)
+  }
+
+  prove every at in 0..unit_count {
+    before = old @machines[at]
+    machine = @machines[at]
+    has_broken_down = failures.has_broken_down(failed, before.unit)
+    keeps_warmth = machine.is_lit and not failures.has_tripped(failed, before.unit)
+    machine.is_lit == (rules.is_in_service(before, orders, @shift) and not has_broken_down)
+      and machine.warmth == (if keeps_warmth { before.warmth } else { 0 })
+      and machine.is_broken == (before.is_broken or has_broken_down or @shift?.unit == before.unit)
+  }
+
   supply = Supply { wind: sky.wind_power(), bands: bands_of(@machines), charge: @charge }
   prove every at in 0..unit_count {
     supply.bands[at].high == 0 or supply.bands[at] == (old @machines[at]).band()
@@ -158,9 +177,16 @@ pub fn Island.run_hour(edit self, hour: Hour, sky: Sky, luck: Luck, orders: Orde
   served = orders.cut_order.cut(demands, limit)
   flow = grid.dispatch(supply, served.load, orders.is_charging)
   prove rules.uses_the_battery_well(old self, orders, flow)
+  prove rules.burns_the_cheapest_fuel(old self, flow)
 
   @charge += flow.stored - flow.drawn
   fuel = work_machines(edit @machines, flow.outputs)
+  prove every at in 0..unit_count {
+    before = old @machines[at]
+    rules.is_within_limits(before, @machines[at], flow.outputs[at], fuel[at])
+      and rules.is_worn_by_use(before.wear, @machines[at].wear, flow.outputs[at], fuel[at])
+  }
+
   if @shift is some(shift) { crew.end_shift(shift, edit @machines) }
   spend_hour(edit @neighborhoods, hour, served.is_dark)
 

@@ -16,6 +16,8 @@ pub spec fn are_kept(before: Island, orders: Orders, report: Report, after: Isla
     and cuts_only_as_needed(before, orders, report)
     and holds_no_machine_back(before, orders, report, after)
     and uses_the_battery_well(before, orders, report.flow)
+    and burns_the_cheapest_fuel(before, report.flow)
+    and wears_until_repaired(before, report, after)
     and makes_up_for_blackouts(before, report, after)
 }
 
@@ -71,6 +73,33 @@ pub spec fn uses_the_battery_well(before: Island, orders: Orders, flow: Flow) ->
   grid.is_thrifty(before.charge, flow) and charges_as_ordered(before, orders, flow)
 }
 
+// A machine makes no more than it must while a cheaper one could take the load.
+pub spec fn burns_the_cheapest_fuel(before: Island, flow: Flow) -> Bool {
+  every dearer in 0..unit_count {
+    flow.outputs[dearer] <= lowest(before.machines[dearer]) or every cheaper in 0..dearer {
+      flow.outputs[cheaper] == utmost(before.machines[cheaper], flow.outputs[cheaper])
+    }
+  }
+}
+
+// Only a finished repair takes a machine's wear away, and it takes all of it.
+pub spec fn wears_until_repaired(before: Island, report: Report, after: Island) -> Bool {
+  every at in 0..unit_count {
+    wear = after.machines[at].wear
+    if report.shift is some(shift) and Int(shift.unit) == at and shift.hours_left == 0 {
+      wear == 0
+    } else {
+      is_worn_by_use(before.machines[at].wear, wear, report.flow.outputs[at], report.fuel[at])
+    }
+  }
+}
+
+// Running wears a machine, and standing cold doesn't.
+pub spec fn is_worn_by_use(before: Int, after: Int, output: Int, fuel: Int) -> Bool {
+  if fuel == 0 { return after == before }
+  after >= before and (output == 0 or after > before or after == machines.worn_out)
+}
+
 // A neighborhood comes back hungrier.
 pub spec fn makes_up_for_blackouts(before: Island, report: Report, after: Island) -> Bool {
   every at in 0..place_count {
@@ -98,6 +127,9 @@ spec fn utmost(before: Machine, output: Int) -> Int {
   if output == 0 { 0 } else { min(unit.most, max(unit.least, before.output + unit.ramp)) }
 }
 
+// The least that a machine which goes on running can be turned down to.
+spec fn lowest(before: Machine) -> Int { max(before.unit.least, before.output - before.unit.ramp) }
+
 // The machines give their all before the battery is drawn on, or goes short in a charging hour. In
 // other hours, they only make a surplus if they can't be turned down any further.
 spec fn charges_as_ordered(before: Island, orders: Orders, flow: Flow) -> Bool {
@@ -109,7 +141,7 @@ spec fn charges_as_ordered(before: Island, orders: Orders, flow: Flow) -> Bool {
     machine = before.machines[at]
     output = flow.outputs[at]
     (not wants_more or output == utmost(machine, output))
-      and (not wants_less or output <= max(machine.unit.least, machine.output - machine.unit.ramp))
+      and (not wants_less or output <= lowest(machine))
   }
 }
 
