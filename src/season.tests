@@ -258,3 +258,33 @@ test "every hour of any season keeps the rules" (seed: Int, moves: List<Move>) {
 
   play_audited(edit season, days * 24)
 }
+
+// Each machine runs until it breaks, which gives about 300 breakdowns. Chance alone would move that
+// by about 6%.
+test "each machine breaks down as often as its wear says, and by its own roll" {
+  var breakdowns = [0; 3], bad_rolls = [0; 3], shared_hours = 0
+  for seed in 0..300 {
+    var season = flat_out(seed)
+    while season.day() < days and not season.island.machines.all(each => each.is_broken) {
+      before = season.island.machines
+      season.play_hour()
+      var broken = 0
+      for at, machine in before {
+        if machine.output == 0 { continue }
+        bad_rolls[at] += failures.bad_rolls(machine.wear)
+        if season.island.machines[at].is_broken {
+          breakdowns[at] += 1
+          broken += 1
+        }
+      }
+
+      if broken > 1 { shared_hours += 1 }
+    }
+  }
+
+  for at in 0..3 {
+    expect (breakdowns[at] - bad_rolls[at] / failures.roll_count).abs() <= 50
+  }
+
+  expect shared_hours <= 15
+}
