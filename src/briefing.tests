@@ -124,3 +124,10 @@ test "the verdict sums up the season" {
     "Cuts in 0 of 24 hours. Average patience: 62. Cash: {game.cash.with_commas()} crowns."
   )
 }
+
+test "each band of patience has its reputation" {
+  expect reputation(each(70, 100)).starts_with("They name the new boiler")
+  expect reputation(each(55, 69)).starts_with("They stand you a drink")
+  expect reputation(each(35, 54)).starts_with("They grumble")
+  expect reputation(each(1, 34)).starts_with("They help you carry")
+}

@@ -38,6 +38,7 @@ test "one trip sets off another that the breakdown alone would have spared" {
 
 test "wear makes a machine easier to trip" {
   expect tolerance(Machine.hot(:bertha)) == 700 and tolerance(Machine.hot(:bertha, 1000)) == 350
+  expect tolerance(Machine.hot(:agnes)) == 550 and tolerance(Machine.hot(:diesel)) == 700
 }
 
 test "a full battery and a well-kept Bertha ride out the loss of Agnes at full power" {

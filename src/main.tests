@@ -47,3 +47,11 @@ test "a bad option is refused" with scenarios {
     expect run_command("--help").stdout.contains("--seed")
   })
 }
+
+test "the seed that a new game shows plays it again" with scenarios {
+  with_game(() => {
+    first = run_command("", input: "go\n").stdout
+    (_, some(rest)) = first.cut_text("(seed ") else panic("no seed is shown")
+    expect run_command("--seed {rest.cut(')').0}", input: "go\n").stdout == first
+  })
+}

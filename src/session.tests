@@ -153,3 +153,30 @@ test "a cut that the preview didn't foresee is blamed on the cold that caused it
   expect respond(edit game, "charge all").text.contains("no cuts")
   expect respond(edit game, "go").text.contains("Why: it's colder than forecast; Bertha isn't lit;")
 }
+
+test "the last reply gives the verdict that the game came to" {
+  for (units, verdict) in [
+    (["agnes"], "ran out of patience"),
+    (["agnes", "bertha", "diesel"], "The cash box is empty"),
+  ] {
+    var game = Season(1), reply = Reply { text: "" }
+    for unit in units { _ = respond(edit game, "fire {unit} all") }
+    while not reply.is_last {
+      for machine in copy game.island.machines {
+        if machine.is_broken { _ = respond(edit game, "repair {machine.unit.name}") }
+      }
+
+      reply = respond(edit game, "go")
+    }
+
+    expect reply.text.contains(verdict) and not reply.text.contains("YOU WIN")
+  }
+}
+
+test "a preview never blames its own forecast, on any day" (seed: Int) {
+  var game = Season(seed)
+  while game.ending() is none {
+    expect not respond(edit game, "plan").text.words().list().join(" ").contains("than forecast")
+    game.play()
+  }
+}
