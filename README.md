@@ -40,7 +40,8 @@ island that the last one left. These hold for all of them, whatever the plan and
   a cushion of no more than the battery holds. Every trip goes back to a breakdown in that hour.
 - The battery keeps to its rate, and is only drawn on when the running machines are giving their
   all. They work harder to fill it in your charging hours, and in no others.
-- A machine makes no more than it must while a cheaper one could take the load.
+- Bertha makes no more than she must while Agnes could take the load, and nor does the diesel while
+  either of them could.
 - Running wears a machine, and standing cold doesn't. Only a finished repair takes the wear away.
 - The crew finishes one job before it starts another, and a job's parts are paid for once.
 - Each dark hour puts a neighborhood an hour behind, and it asks for more than usual while it's
@@ -71,11 +72,10 @@ And of the game as a whole:
 
 ## What's only tested
 Reading commands, all that's printed, the preview of a plan, the numbers and formulas above, and the
-weather. So are the amounts of fuel, wear, patience and extra hunger,
-that a seed repeats, and that the game doesn't crash. Generated seasons are
-audited hour by hour from their logs, and one season's energy and cash from what the built game
-prints. Scripted keepers show that care usually wins, and that doing nothing or firing everything
-loses.
+weather. So are the amounts of fuel, wear, patience and extra hunger, the order of bookings for the
+same hour, that a seed repeats, and that the game doesn't crash. Generated seasons are audited hour
+by hour from their logs, and one season's energy and cash from what the built game prints. Scripted
+keepers show that care usually wins, and that doing nothing or firing everything loses.
 
 ## What's checked as it runs
 Where the compiler can't prove that a number stays in its range, as the battery's charge has to, or
