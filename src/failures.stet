@@ -82,10 +82,16 @@ pub fn strike(edit machines: [Machine; unit_count], luck: Luck, cushion: Size) -
           or (not is_unlucky(before, luck[other]) and jolt - before.output > tolerance(before)))
     }
 
+    spec earlier = failures
+    prove machines[at] == old machines[at]
     edit machine = machines[at]
     failures.push(:tripped(machine.unit, machine.output, jolt))
     jolt += machine.output
     machine.trip()
+    prove every unit: Unit {
+      has_broken_down(failures, unit) == has_broken_down(earlier, unit)
+        and has_tripped(failures, unit) == (has_tripped(earlier, unit) or Int(unit) == at)
+    }
   }
 
   failures
