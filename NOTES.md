@@ -1,14 +1,9 @@
 # Notes
 
 ## Open questions about the spec
-- **May the player act during a day?** The spec has one plan a day. Here the day runs by itself, but
-  stops after a breakdown, so that one unlucky hour doesn't decide the season.
-- **Is a small neighborhood relit when a later, larger cut makes room for it?** No. The spec says
-  that cuts follow the player's order, so nobody is lit while someone later in the order is dark.
-- **How does a game end?** The spec doesn't say. Here a season is 14 days, and it's lost early when
-  the money or a neighborhood's patience runs out.
-- **Should `risk/day` count the wear that the day adds?** It doesn't: it's the chance over 24 hours
-  at the present wear, so it reads low. Agnes opens at 5%, and breaks on about 7% of first days.
+- **What does `tomorrow repair agnes off` say while she's under repair?** The ticket doesn't single
+  that out. It says "No repair is booked for Agnes tomorrow.", as it does when she's booked for
+  today, and the repair goes on. Only the plain command says that she's in pieces.
 
 ## Rules that must always hold
 1. In every hour, the energy supplied equals the energy used, stored or lost.
@@ -19,9 +14,23 @@
 5. A neighborhood comes back from a blackout hungrier than it would have been.
 6. My money changes only by the sales and costs that the log shows.
 7. The same seed and the same orders give the same season, and looking at the plan changes nothing.
+8. No `tomorrow` command changes anything that happens before midnight.
+9. If the forecast is right, nothing breaks and I give no more orders, tomorrow goes exactly as
+   `tomorrow plan` showed, for as long as the game lasts. Looking gives away neither the real weather
+   nor my luck.
+10. No order for tomorrow is lost unless I replace or drop it, and no repair begins early or is done
+    twice.
 
 ## Other rules
-- A day that stops for a breakdown goes on from the next hour, under whatever the plan says by then.
+- A breakdown pauses the day. It goes on from the next hour, under whatever today's plan says by
+  then. The pause doesn't bring tomorrow's orders forward.
+- Nobody is relit out of order, even when a later, larger cut makes room for a small place.
+- `risk/day` is the chance over 24 hours at the present wear, without the wear that the day adds.
+- The plan has five parts: each machine's firing hours, the charging hours and the cut order.
+  Tomorrow follows today, except in parts that have an order for tomorrow, even one that's the same
+  as today's. Plain orders never change those. At midnight they become the plan.
+- `tomorrow cut` puts its places first in tomorrow's order as it then stands, and fixes all five.
+- `status` lists tomorrow's orders under the battery: Agnes, Bertha, the diesel, charge, then cut.
 - A tripped machine relights by itself, and the trip wears it. A broken one waits for the crew. Both
   lose their warmth.
 - Only a breakdown or a trip jolts the other machines. A gale, or putting a machine out, doesn't.
@@ -29,13 +38,24 @@
 - A machine that's put out, breaks or trips drops to nothing at once, whatever its hourly change.
   One that has just warmed up can go straight to its least output.
 - The crew does one job at a time, earliest booking first. A booking that's still waiting at
-  midnight is due at 00:00, and keeps its place in the queue. Bookings for the same hour go Agnes,
-  Bertha, then the diesel. An hour that has passed can't be booked. Booking a machine again replaces
-  its booking, and its place in the queue.
+  midnight is due at 00:00, and keeps its place in the queue, ahead of those made for the new day.
+  `status` shows it as "booked at 22 yesterday". Bookings for the same hour go Agnes, Bertha, then
+  the diesel. An hour that has passed can't be booked.
+- A machine has one booking at most. Booking it again replaces its booking, and its place in the
+  queue. But it can't be booked for tomorrow while it's under repair or waiting for the crew today.
+  With no hour, a booking for tomorrow is for 00:00.
+- `repair agnes off` cancels her booking for either day. `tomorrow repair agnes off` and
+  `tomorrow off` only cancel bookings for tomorrow.
 - Parts are paid for when a repair begins, even on credit, and a repair that has begun can't be
   canceled. Mending a breakdown takes twice the hours of an overhaul, and five times the parts.
 - The turbines stop in a gale. Wind that nobody can use counts as supplied and lost.
-- The outlook lists today's cuts earliest first, so '0-2 22-24' is never written as '22-2'.
+- The outlook lists each day's cuts earliest first, so '0-2 22-24' is never written as '22-2'.
+- Every outlook ends with tomorrow's, which starts where today's preview ends. Its crowns are
+  tomorrow's alone, though its warning of bankruptcy counts today's too. The outlook follows each
+  `tomorrow` order that isn't refused.
+- If today's preview loses the game, the outlook leaves tomorrow out and `tomorrow plan` says so,
+  but orders for tomorrow are still taken. On day 14 it's left out too, and every well-formed
+  `tomorrow` command is refused.
 - An outage's causes name the weather when there's a gale, less wind than forecast, or more heating
   than the forecast called for.
 - A place that has caught up regains a point of patience in the hours 11 and 23, if it's lit then.
