@@ -100,11 +100,20 @@ fn outages(entries: [Entry]) -> List<Text> {
     .map(run => "{run[0].report.hour}-{run[0].report.hour + run.size}")
 }
 
-// How the plan would do over the rest of today.
+fn profit(entries: [Entry]) -> Int { entries.sum(entry => entry.books.profit()) }
+
+// How the plan would do over the rest of today, and then tomorrow if the game would last.
 pub fn outlook(game: Season) -> Text {
-  entries = game.preview()
+  today = game.preview()
+  cash_tonight = game.cash + profit(today)
+  text = "If the forecast holds: {summary(today)}{warning(today, cash_tonight)}"
+  tomorrow = game.preview_tomorrow() else return text
+  "{text}\nTomorrow: {summary(tomorrow)}"
+    + warning(tomorrow, cash_tonight + profit(tomorrow), suffix: " tomorrow")
+}
+
+fn summary(entries: [Entry]) -> Text {
   dark_hours = entries.count(entry => entry.report.has_cuts())
-  profit = entries.sum(entry => entry.books.profit())
   tightest = entries.min_by(entry => entry.report.spare()) else panic("a day has an hour left")
   supply = if dark_hours == 0 {
     "no cuts, {tightest.report.spare()} kW to spare at {tightest.report.hour.zero_pad(2)}:00"
@@ -114,20 +123,19 @@ pub fn outlook(game: Season) -> Text {
     "CUTS at {outages(entries).join(" ")}"
   }
 
-  "If the forecast holds: {supply}; {journal.signed(profit)} crowns."
-    + warning(entries, game.cash + profit)
+  "{supply}; {journal.signed(profit(entries))} crowns."
 }
 
 // A line on the first way that these hours would lose the game, if there is one.
-fn warning(entries: [Entry], closing_cash: Int) -> Text {
+fn warning(entries: [Entry], closing_cash: Int, suffix: Str = "") -> Text {
   for entry in entries {
     if entry.after.neighborhoods.first_where(each => each.patience == 0) is some(angry) {
       hour = entry.report.hour.zero_pad(2)
-      return "\nThe {angry.place.title} would run OUT OF PATIENCE at {hour}:00."
+      return "\nThe {angry.place.title} would run OUT OF PATIENCE at {hour}:00{suffix}."
     }
   }
 
-  if closing_cash < 0 { "\nYou would be BANKRUPT at midnight." } else { "" }
+  if closing_cash < 0 { "\nYou would be BANKRUPT at midnight{suffix}." } else { "" }
 }
 
 pub fn status(game: Season) -> Text {

@@ -65,7 +65,11 @@ test "the outlook names just the hours with cuts, in the order that they come" (
   game.plan.is_lit = is_lit
   while game.ending() is none {
     dark = game.preview().filter(entry => entry.report.is_dark.has(true))
-    expect hours_named(outlook(game)) == dark.map(entry => Int(entry.report.hour))
+    (today, tomorrow) = outlook(game).cut_text("Tomorrow: ")
+    expect hours_named(today) == dark.map(entry => Int(entry.report.hour))
+    dark_tomorrow =
+      (game.preview_tomorrow() else []).filter(entry => entry.report.is_dark.has(true))
+    expect hours_named(tomorrow else "") == dark_tomorrow.map(entry => Int(entry.report.hour))
     game.play()
   }
 }
@@ -130,4 +134,21 @@ test "each band of patience has its reputation" {
   expect reputation(each(55, 69)).starts_with("They stand you a drink")
   expect reputation(each(35, 54)).starts_with("They grumble")
   expect reputation(each(1, 34)).starts_with("They help you carry")
+}
+
+test "the outlook ends with tomorrow's, and warns of a loss then" {
+  expect outlook(Season(1)) == """
+    If the forecast holds: CUTS at 10-11 17-22; +5,650 crowns.
+    Tomorrow: CUTS at 5-18; +1,554 crowns.
+    The Market would run OUT OF PATIENCE at 17:00 tomorrow.
+    """
+}
+
+test "the outlook leaves tomorrow out if today is lost" {
+  var game = Season(1)
+  game.plan.is_lit[0] = plan.no_hours
+  expect outlook(game) == """
+    If the forecast holds: CUTS all day; -16,032 crowns.
+    The Harbor would run OUT OF PATIENCE at 13:00.
+    """
 }

@@ -63,6 +63,8 @@ pub fn Season.new(seed: Int) -> Season {
 // Days count from 0.
 pub fn Season.day(self) -> Size { @log.size / 24 }
 
+pub fn Season.is_last_day(self) -> Bool { @day() == days - 1 }
+
 // The next hour to be played.
 pub fn Season.hour(self) -> Hour { @log.size % 24 }
 
@@ -216,15 +218,35 @@ pub fn Season.play(edit self) {
   }
 }
 
-// The rest of today, as it would go if the forecast were right and nothing broke.
-pub fn Season.preview(self) -> List<Entry> {
-  require @ending() is none
-
-  var island = copy @island, plan = copy @plan, entries = List<Entry>()
-  forecast = @forecast(@day())
-  for hour in @hour()..24 {
+// Runs the rest of a day as if the forecast were right and nothing broke. It isn't given the
+// season, so it can't give away the real weather or the dice.
+fn foresee(edit island: Island, edit plan: Plan, forecast: [Sky; 24], from: Hour) -> List<Entry> {
+  var entries = List<Entry>()
+  for hour in from..24 {
     entries.push(follow_plan(edit island, edit plan, hour, forecast[hour], failures.good_luck))
   }
 
   entries
+}
+
+// The rest of today, as it would go if the forecast were right and nothing broke.
+pub fn Season.preview(self) -> List<Entry> {
+  require @ending() is none
+
+  var island = copy @island, plan = copy @plan
+  foresee(edit island, edit plan, @forecast(@day()), @hour())
+}
+
+// Tomorrow, from where today's preview ends. It's none if that preview ends the game.
+pub fn Season.preview_tomorrow(self) -> List<Entry>? {
+  require @ending() is none
+
+  if @is_last_day() { return none }
+  var island = copy @island, plan = copy @plan
+  today = foresee(edit island, edit plan, @forecast(@day()), @hour())
+
+  // Every hour counts, since a place that ran out of patience may have some again by midnight.
+  if today.any(entry => entry.after.neighborhoods.any(each => each.patience == 0)) { return none }
+  if @cash + today.sum(entry => entry.books.profit()) < 0 { return none }
+  foresee(edit island, edit plan, @forecast(@day() + 1), 0)
 }

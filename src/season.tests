@@ -157,6 +157,30 @@ test "the preview of a part of a day is exact too" {
   expect expected.size == 17 and season.log[24 + 7..] == expected
 }
 
+test "tomorrow's preview starts where today's ends, and uses tomorrow's forecast" {
+  var season = flat_out(1)
+  season.plan.repairs = [22, none, 23]
+  for _ in 0..each(0, 7, 23) { season.play_hour() }
+  tomorrow = season.preview_tomorrow() else panic("today isn't lost")
+  expect tomorrow[0].before == season.preview().last()?.after
+  expect tomorrow.map(entry => entry.report.sky) == season.forecast(1)
+  expect tomorrow.find_where(entry => entry.report.shift?.unit == :diesel) == 2
+}
+
+test "there's a tomorrow after an empty cash box, but not after debt" {
+  var season = flat_out(1)
+  season.play_hour()
+  profit = season.preview().sum(entry => entry.books.profit())
+  set_cash(edit season, -profit)
+  expect season.preview_tomorrow() is not none
+  set_cash(edit season, -profit - 1)
+  expect season.preview_tomorrow() is none
+}
+
+test "there's no tomorrow on the last day" {
+  expect before_the_last_hour().preview_tomorrow() is none
+}
+
 test "a seed's luck doesn't depend on the plan" (seed: Int) {
   var busy = flat_out(seed), idle = Season(seed)
   idle.plan.is_lit = [no_hours; 3]
