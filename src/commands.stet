@@ -3,19 +3,15 @@ import ./machines { Unit }
 import ./plan { Timetable, all_day, no_hours }
 import ./town { Hour, Place }
 
-pub type Command =
+// A change to the plan.
+pub type Order =
   | fire(Unit, Timetable)
   | charge(Timetable)
   | repair(Unit, Hour?)  // With no hour, it's as soon as possible.
   | cancel_repair(Unit)
   | cut(List<Place>)
-  | go
-  | plan
-  | status
-  | log(day: Int?)
-  | rules
-  | help
-  | quit
+
+pub type Command = today(Order) | go | plan | status | log(day: Int?) | rules | help | quit
 
 pub table Mistake | message: Str {
   unknown_command | "I don't follow. Type 'help' for the commands."
@@ -70,7 +66,7 @@ fn parse_timetable(words: [Str]) -> Timetable {
   timetable
 }
 
-fn parse_repair(unit: Unit, words: [Str]) -> Command {
+fn parse_repair(unit: Unit, words: [Str]) -> Order {
   match words {
     [] => :repair(unit, none)
     ["off"] => :cancel_repair(unit)
@@ -79,15 +75,21 @@ fn parse_repair(unit: Unit, words: [Str]) -> Command {
   }
 }
 
-pub fn parse(line: Str) -> Command {
-  lower = line.lower_ascii().replace(",", " ")
-  words = lower.words().list()
+fn parse_order(words: [Str]) -> Order {
   match words {
     ["fire", unit, ..] => :fire(parse_unit(unit), parse_timetable(words[2..]))
     ["repair", unit, ..] => parse_repair(parse_unit(unit), words[2..])
     ["fire"] | ["repair"] => fail Mistake.unknown_unit
     ["charge", ..] => :charge(parse_timetable(words[1..]))
     ["cut", ..] => :cut(parse_places(words[1..]))
+    else => fail Mistake.unknown_command
+  }
+}
+
+pub fn parse(line: Str) -> Command {
+  lower = line.lower_ascii().replace(",", " ")
+  words = lower.words().list()
+  match words {
     ["go"] => :go
     ["plan"] => :plan
     ["status"] => :status
@@ -96,7 +98,7 @@ pub fn parse(line: Str) -> Command {
     ["rules"] => :rules
     ["help"] | ["?"] => :help
     ["quit"] => :quit
-    else => fail Mistake.unknown_command
+    else => :today(parse_order(words))
   }
 }
 

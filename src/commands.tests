@@ -5,19 +5,19 @@ fn during(hours: [Int]) -> Timetable {
 }
 
 test "a span stops before its second hour, and may cross midnight" {
-  expect parse("fire agnes 6-9") == :fire(:agnes, during([6, 7, 8]))
-  expect parse("charge 22-2") == :charge(during([22, 23, 0, 1]))
-  expect parse(each("charge 22-24", "charge 22-0")) == :charge(during([22, 23]))
-  expect parse("charge 1-3, 2-4 10-11") == :charge(during([1, 2, 3, 10]))
-  expect parse(each("charge all", "charge 0-24")) == :charge(all_day)
+  expect parse("fire agnes 6-9") == :today(:fire(:agnes, during([6, 7, 8])))
+  expect parse("charge 22-2") == :today(:charge(during([22, 23, 0, 1])))
+  expect parse(each("charge 22-24", "charge 22-0")) == :today(:charge(during([22, 23])))
+  expect parse("charge 1-3, 2-4 10-11") == :today(:charge(during([1, 2, 3, 10])))
+  expect parse(each("charge all", "charge 0-24")) == :today(:charge(all_day))
 }
 
 test "names can be short, and in either case" {
-  expect parse("  FIRE b off ") == :fire(:bertha, no_hours)
-  expect parse("cut Terr h") == :cut([:terraces, :harbor])
-  expect parse("repair d") == :repair(:diesel, none)
-  expect parse("repair d 23") == :repair(:diesel, 23)
-  expect parse("repair d off") == :cancel_repair(:diesel)
+  expect parse("  FIRE b off ") == :today(:fire(:bertha, no_hours))
+  expect parse("cut Terr h") == :today(:cut([:terraces, :harbor]))
+  expect parse("repair d") == :today(:repair(:diesel, none))
+  expect parse("repair d 23") == :today(:repair(:diesel, 23))
+  expect parse("repair d off") == :today(:cancel_repair(:diesel))
 }
 
 test "each mistake is named" {
@@ -34,7 +34,7 @@ test "each mistake is named" {
 expect timetable_text(during([0, 1, 5, 23])) == "5-6 23-2"
 
 test "any timetable reads back as it's shown" (timetable: Timetable) {
-  expect parse("charge {timetable_text(timetable)}") == :charge(timetable)
+  expect parse("charge {timetable_text(timetable)}") == :today(:charge(timetable))
 }
 
 test parse {

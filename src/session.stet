@@ -1,6 +1,6 @@
 // Carries out the player's commands, and words the replies.
 import ./briefing
-import ./commands { Command, timetable_text }
+import ./commands { Command, Order, timetable_text }
 import ./crew
 import ./journal
 import ./machines { Unit }
@@ -28,10 +28,10 @@ pub fn respond(edit game: Season, line: Str) -> Reply {
   Reply { text, is_last: command is :quit or game.ending() is not none }
 }
 
-// A command changes its own part of the plan, and no other.
-spec fn is_carried_out(command: Command, game: Season, after: Plan) -> Bool {
+// An order changes its own part of the plan, and no other.
+spec fn is_carried_out(order: Order, game: Season, after: Plan) -> Bool {
   var wanted = game.plan
-  match command {
+  match order {
     :fire(unit, timetable) => wanted.is_lit[Int(unit)] = timetable
     :charge(timetable) => wanted.is_charging = timetable
     :repair(unit, hour) => {
@@ -44,8 +44,6 @@ spec fn is_carried_out(command: Command, game: Season, after: Plan) -> Bool {
       if not after.cut_order.keeps_the_rest(game.plan.cut_order, places) { return false }
       wanted.cut_order = after.cut_order
     }
-    :go => wanted.repairs = after.repairs  // Season.play claims what becomes of these.
-    :plan | :status | :log(_) | :rules | :help | :quit => {}
   }
 
   after == wanted
@@ -54,10 +52,10 @@ spec fn is_carried_out(command: Command, game: Season, after: Plan) -> Bool {
 // What the player orders is what the station does. Only 'go' moves the game on, and looking changes
 // nothing at all.
 spec fn is_obeyed(command: Command, before: Season, after: Season) -> Bool {
-  is_carried_out(command, before, after.plan) and match command {
+  stands_still = after.log == before.log and after.island == before.island
+  match command {
     :go => season.is_one_go(before, after)
-    :fire(_, _) | :charge(_) | :repair(_, _) | :cancel_repair(_) | :cut(_) =>
-      after.log == before.log and after.island == before.island
+    :today(order) => stands_still and is_carried_out(order, before, after.plan)
     :plan | :status | :log(_) | :rules | :help | :quit => identical(after, before)
   }
 }
@@ -67,6 +65,19 @@ fn obey(edit game: Season, command: Command) -> Text {
   claim is_obeyed(command, old game, game)
 
   match command {
+    :today(order) => order_today(edit game, order)
+    :go => go(edit game)
+    :plan => hourly(game, "The plan, by the forecast, for day", game.day(), game.preview())
+    :status => briefing.status(game)
+    :log(day) => past_log(game, day)
+    :rules => manual.rules()
+    :help => manual.help
+    :quit => "You hang up the keys and leave the island to its candles."
+  }
+}
+
+fn order_today(edit game: Season, order: Order) -> Text {
+  match order {
     :fire(unit, timetable) => {
       game.plan.is_lit[Int(unit)] = timetable
       with_outlook(game, "Firing hours for {unit.title}: {timetable_text(timetable)}.")
@@ -86,16 +97,9 @@ fn obey(edit game: Season, command: Command) -> Text {
     }
     :cut(places) => {
       game.plan.cut_order = game.plan.cut_order.led_by(places)
-      order = game.plan.cut_order.places.map(place => place.title).join(", ")
-      with_outlook(game, "Cut order: {order}.")
+      titles = game.plan.cut_order.places.map(place => place.title).join(", ")
+      with_outlook(game, "Cut order: {titles}.")
     }
-    :go => go(edit game)
-    :plan => hourly(game, "The plan, by the forecast, for day", game.day(), game.preview())
-    :status => briefing.status(game)
-    :log(day) => past_log(game, day)
-    :rules => manual.rules()
-    :help => manual.help
-    :quit => "You hang up the keys and leave the island to its candles."
   }
 }
 
