@@ -11,7 +11,16 @@ pub type Order =
   | cancel_repair(Unit)
   | cut(List<Place>)
 
-pub type Command = today(Order) | go | plan | status | log(day: Int?) | rules | help | quit
+pub type Command =
+  | today(Order)
+  | go
+  | plan
+  | tomorrow_plan
+  | status
+  | log(day: Int?)
+  | rules
+  | help
+  | quit
 
 pub table Mistake | message: Str {
   unknown_command | "I don't follow. Type 'help' for the commands."
@@ -92,6 +101,7 @@ pub fn parse(line: Str) -> Command {
   match words {
     ["go"] => :go
     ["plan"] => :plan
+    ["tomorrow", "plan"] => :tomorrow_plan
     ["status"] => :status
     ["log"] => :log(none)
     ["log", day] => :log(day.to_int() else fail Mistake.bad_day)

@@ -38,13 +38,14 @@ test "any timetable reads back as it's shown" (timetable: Timetable) {
 }
 
 test parse {
-  "go"     => :go
-  "plan"   => :plan
-  "status" => :status
-  "log"    => :log(none)
-  "log 3"  => :log(3)
-  "rules"  => :rules
-  "help"   => :help
-  "?"      => :help
-  "quit"   => :quit
+  "go"            => :go
+  "plan"          => :plan
+  "tomorrow plan" => :tomorrow_plan
+  "status"        => :status
+  "log"           => :log(none)
+  "log 3"         => :log(3)
+  "rules"         => :rules
+  "help"          => :help
+  "?"             => :help
+  "quit"          => :quit
 }

@@ -9,6 +9,8 @@ import ./plan { Plan }
 import ./season { Entry, Season }
 import ./town { Hour }
 
+const preview_title = "The plan, by the forecast, for day"
+
 pub data Reply { text: Text, is_last: Bool = false }
 
 pub fn respond(edit game: Season, line: Str) -> Reply {
@@ -56,7 +58,7 @@ spec fn is_obeyed(command: Command, before: Season, after: Season) -> Bool {
   match command {
     :go => season.is_one_go(before, after)
     :today(order) => stands_still and is_carried_out(order, before, after.plan)
-    :plan | :status | :log(_) | :rules | :help | :quit => identical(after, before)
+    :plan | :tomorrow_plan | :status | :log(_) | :rules | :help | :quit => identical(after, before)
   }
 }
 
@@ -64,10 +66,15 @@ fn obey(edit game: Season, command: Command) -> Text {
   proved require game.ending() is none
   claim is_obeyed(command, old game, game)
 
+  if command is :tomorrow_plan and game.is_last_day() { return "The ship comes at midnight." }
   match command {
     :today(order) => order_today(edit game, order)
+    :tomorrow_plan => {
+      entries = game.preview_tomorrow() else return "By the forecast, the game is lost today."
+      hourly(game, preview_title, game.day() + 1, entries)
+    }
     :go => go(edit game)
-    :plan => hourly(game, "The plan, by the forecast, for day", game.day(), game.preview())
+    :plan => hourly(game, preview_title, game.day(), game.preview())
     :status => briefing.status(game)
     :log(day) => past_log(game, day)
     :rules => manual.rules()

@@ -176,7 +176,10 @@ test "the last reply gives the verdict that the game came to" {
 test "a preview never blames its own forecast, on any day" (seed: Int) {
   var game = Season(seed)
   while game.ending() is none {
-    expect not respond(edit game, "plan").text.words().list().join(" ").contains("than forecast")
+    for line in ["plan", "tomorrow plan"] {
+      expect not respond(edit game, line).text.words().list().join(" ").contains("than forecast")
+    }
+
     game.play()
   }
 }
