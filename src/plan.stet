@@ -14,11 +14,19 @@ pub const no_hours: Timetable = [false; 24]
 // a queue keeps its order past midnight.
 pub type Booking = Int where it < 24
 
+// The orders that take effect at midnight. A part that has none follows today's plan.
+pub data Changes {
+  is_lit: [Timetable?; unit_count] = [none; unit_count],
+  is_charging: Timetable? = none,
+  cut_order: CutOrder? = none,
+}
+
 pub data Plan {
   is_lit: [Timetable; unit_count],
   is_charging: Timetable,
   cut_order: CutOrder,
   repairs: [Booking?; unit_count],
+  tomorrow: Changes = Changes {},
 }
 
 // The plan that the last keeper left behind.
@@ -70,8 +78,22 @@ pub fn Plan.orders(self, hour: Hour) -> Orders {
   }
 }
 
-// A repair that the crew didn't get to is due first thing.
+pub fn Plan.cut_order_tomorrow(self) -> CutOrder { @tomorrow.cut_order else @cut_order }
+
+// Apart from its bookings, the plan stands until midnight. Then each order for tomorrow takes the
+// place of its own part, and is used up.
+pub spec fn Plan.is_kept(self, is_midnight: Bool, after: Plan) -> Bool {
+  if not is_midnight { return after == Plan { ..self, repairs: after.repairs } }
+  after.tomorrow == Changes {}
+    and after.is_charging == (@tomorrow.is_charging else @is_charging)
+    and after.cut_order == (@tomorrow.cut_order else @cut_order)
+    and every at in 0..unit_count { after.is_lit[at] == (@tomorrow.is_lit[at] else @is_lit[at]) }
+}
+
 pub fn Plan.pass_midnight(edit self) {
+  claim (old self).is_kept(true, self)
+
+  // A repair that the crew didn't get to is due first thing.
   claim every at in 0..unit_count {
     if old @repairs[at] is none { @repairs[at] is none } else { @is_due(at, 0) }
   }
@@ -81,6 +103,13 @@ pub fn Plan.pass_midnight(edit self) {
     every b in 0..unit_count { @is_booked_before(a, b) == (old self).is_booked_before(a, b) }
   }
 
+  for at in 0..unit_count {
+    if @tomorrow.is_lit[at] is some(timetable) { @is_lit[at] = timetable }
+  }
+
+  if @tomorrow.is_charging is some(timetable) { @is_charging = timetable }
+  @cut_order = @cut_order_tomorrow()
+  @tomorrow = Changes {}
   for edit repair in @repairs {
     if repair is some(from) { repair = from - 24 }
   }

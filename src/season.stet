@@ -110,7 +110,7 @@ fn follow_plan(edit island: Island, edit plan: Plan, hour: Hour, sky: Sky, luck:
   claim result.before == old island and result.after == island
   claim result.report.hour == hour and result.report.sky == sky
   claim result.keeps_rules() and result.follows(old plan)
-  claim plan == Plan { ..old plan, repairs: plan.repairs }
+  claim (old plan).is_kept(hour == 23, plan)
   claim result.sends_crew_in_turn(old plan, [])
     and keeps_bookings(old plan, [result], hour == 23, plan)
 
@@ -183,9 +183,9 @@ pub spec fn is_one_go(before: Season, after: Season) -> Bool {
   // It stops after the first hour that calls for it, and no sooner.
   stops_in_time = every at in start..log.size { stops_play(log[at], at) == (at == log.size - 1) }
 
-  // Every hour follows the plan, which stays in force.
+  // Every hour follows the plan, which stays in force but for the orders that wait for midnight.
   follows_plan = every at in start..log.size { log[at].follows(before.plan) }
-  keeps_plan = after.plan == Plan { ..before.plan, repairs: after.plan.repairs }
+  keeps_plan = before.plan.is_kept(log.size % 24 == 0, after.plan)
 
   // No repair is made up, done twice, put off or forgotten.
   repairs_in_turn = keeps_bookings(before.plan, log[start..], log.size % 24 == 0, after.plan)

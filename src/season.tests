@@ -132,6 +132,27 @@ test "bookings for the same hour go to the cheapest machine first" {
   expect repairs_begun(season) == [(2, :agnes), (6, :bertha), (9, :diesel)]
 }
 
+test "an order for tomorrow begins at midnight, and then stands from day to day" {
+  var season = flat_out(1)
+  season.plan.tomorrow.is_lit[2] = no_hours
+  season.plan.tomorrow.is_charging = all_day
+  season.plan.tomorrow.cut_order = season.plan.cut_order.with_first(:harbor)
+  for _ in 0..72 { season.play_hour() }
+  for at, entry in season.log {
+    expect entry.orders.is_lit == [true, true, at < 24] and entry.orders.is_charging == (at >= 24)
+    expect (entry.orders.cut_order.places[0] == :harbor) == (at >= 24)
+  }
+}
+
+test "an order for tomorrow is used up at midnight, so it doesn't undo a later one" {
+  var season = flat_out(1)
+  season.plan.tomorrow.is_charging = all_day
+  for _ in 0..24 { season.play_hour() }
+  season.plan.is_charging = no_hours
+  for _ in 0..48 { season.play_hour() }
+  expect season.log.all(entry => not entry.orders.is_charging)
+}
+
 test "the preview uses the forecast, and the day uses the real weather" (seed: Int) {
   var season = flat_out(seed)
   expect season.preview().map(entry => entry.report.sky) == season.forecast(0)
