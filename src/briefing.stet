@@ -7,6 +7,7 @@ import ./failures
 import ./grid
 import ./journal
 import ./machines { Machine }
+import ./plan { Booking }
 import ./season { Ending, Entry, Season }
 import ./town { Neighborhood }
 
@@ -27,11 +28,17 @@ fn daily_risk(machine: Machine) -> Text {
   "{(100.0 * (1.0 - (1.0 - hourly).powi(24))).to_fixed(0)}%"
 }
 
+// Nobody waits for more than the other two machines' repairs, which is less than a day.
+fn booking_text(from: Booking) -> Text {
+  if from < 0 { return "{from + 24} yesterday" }
+  if from < 24 { "{from}" } else { "{from - 24} tomorrow" }
+}
+
 fn repair_cell(game: Season, machine: Machine) -> Text {
   if game.is_in_repair(machine.unit) { return "under way" }
   job = crew.estimate(machine)
-  booking = if game.plan.repairs[Int(machine.unit)] is some(hour) {
-    ", booked at {max(hour, 0)}"
+  booking = if game.plan.repairs[Int(machine.unit)] is some(from) {
+    ", booked at {booking_text(from)}"
   } else {
     ""
   }

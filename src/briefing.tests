@@ -9,7 +9,7 @@ test "the morning after a neglected day" {
     Machine  state              wear  risk/day  fire  repair
     Agnes    in repair for 2 h   41%        8%  all   under way
     Bertha   cold                20%        1%  off   3 h, 3,000
-    Diesel   cold                25%        2%  off   2 h, 2,000, booked at 0
+    Diesel   cold                25%        2%  off   2 h, 2,000, booked at 23 yesterday
     Battery  32 of 2400 kWh, charge off
 
     Cut order   patience         busy  blackouts  catching up
@@ -28,6 +28,14 @@ test "the morning after a neglected day" {
     If the forecast holds: CUTS at 0-19; -10,458 crowns.
     The Clinic would run OUT OF PATIENCE at 06:00.
     """
+}
+
+test booking_text {
+  -1 => "23 yesterday"
+  0  => "0"
+  23 => "23"
+  24 => "0 tomorrow"
+  47 => "23 tomorrow"
 }
 
 test "a sound plan's outlook names its tightest hour" {

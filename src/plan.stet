@@ -10,9 +10,10 @@ pub type Timetable = [Bool; 24]
 pub const all_day: Timetable = [true; 24]
 pub const no_hours: Timetable = [false; 24]
 
-// The hour from which a machine waits for the crew. It's negative if that was before today, so that
-// a queue keeps its order past midnight.
-pub type Booking = Int where it < 24
+// The hour from which a machine waits for the crew, counted from the start of today. It's negative
+// if that was before today, and 24 or more if it's tomorrow, so that a queue keeps its order past
+// midnight.
+pub type Booking = Int where it < 48
 
 // The orders that take effect at midnight. A part that has none follows today's plan.
 pub data Changes {
@@ -93,9 +94,13 @@ pub spec fn Plan.is_kept(self, is_midnight: Bool, after: Plan) -> Bool {
 pub fn Plan.pass_midnight(edit self) {
   claim (old self).is_kept(true, self)
 
-  // A repair that the crew didn't get to is due first thing.
+  // A repair that the crew didn't get to is due first thing, and one for the new day at its hour.
   claim every at in 0..unit_count {
-    if old @repairs[at] is none { @repairs[at] is none } else { @is_due(at, 0) }
+    if old @repairs[at] is some(from) {
+      every hour in 0..24 { @is_due(at, hour) == (from <= 24 + hour) }
+    } else {
+      @repairs[at] is none
+    }
   }
 
   // Nobody jumps the queue.

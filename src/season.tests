@@ -125,6 +125,15 @@ test "bookings that wait past midnight keep their order, ahead of the new day's"
   expect repairs_begun(season) == [(21, :agnes), (25, :diesel), (27, :bertha), (30, :agnes)]
 }
 
+test "a booking for tomorrow waits for its hour and for today's leftovers, and is done once" {
+  var season = flat_out(1)
+  season.plan.repairs = [24 + 0, 22, 23]
+  for _ in 0..24 { season.play_hour() }
+  season.plan.repairs[1] = 24 + 23
+  for _ in 0..72 { season.play_hour() }
+  expect repairs_begun(season) == [(22, :bertha), (25, :diesel), (27, :agnes), (71, :bertha)]
+}
+
 test "bookings for the same hour go to the cheapest machine first" {
   var season = flat_out(1)
   season.plan.repairs = [2, 2, 2]
