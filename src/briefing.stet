@@ -3,11 +3,12 @@
 import unicode
 import ./commands { timetable_text }
 import ./crew
+import ./cuts { CutOrder }
 import ./failures
 import ./grid
 import ./journal
-import ./machines { Machine }
-import ./plan { Booking }
+import ./machines { Machine, Unit }
+import ./plan { Booking, Changes, Timetable }
 import ./season { Ending, Entry, Season }
 import ./town { Neighborhood }
 
@@ -46,6 +47,32 @@ fn repair_cell(game: Season, machine: Machine) -> Text {
   "{job.hours} h, {job.parts.with_commas()}{booking}"
 }
 
+// These three word an order for tomorrow in the way that it's typed.
+pub fn firing_from_midnight(unit: Unit, timetable: Timetable) -> Text {
+  "From midnight: fire {unit.name} {timetable_text(timetable)}"
+}
+
+pub fn charging_from_midnight(timetable: Timetable) -> Text {
+  "From midnight: charge {timetable_text(timetable)}"
+}
+
+pub fn cuts_from_midnight(order: CutOrder) -> Text {
+  "From midnight: cut {order.places.map(place => place.name).join(" ")}"
+}
+
+fn orders_for_tomorrow(changes: Changes) -> Text {
+  var text = ""
+  for unit in Unit.all {
+    if changes.is_lit[Int(unit)] is some(timetable) {
+      text.add("{firing_from_midnight(unit, timetable)}\n")
+    }
+  }
+
+  if changes.is_charging is some(timetable) { text.add("{charging_from_midnight(timetable)}\n") }
+  if changes.cut_order is some(order) { text.add("{cuts_from_midnight(order)}\n") }
+  text
+}
+
 fn station(game: Season) -> Text {
   var rows: List<List<Text>> = [["Machine", "state", "wear", "risk/day", "fire", "repair"]]
   for at, machine in game.island.machines {
@@ -62,6 +89,7 @@ fn station(game: Season) -> Text {
   unicode.format_table(rows, [:left, :left, :right, :right])
     + "Battery  {game.island.charge} of {grid.battery_capacity} kWh, "
     + "charge {timetable_text(game.plan.is_charging)}\n"
+    + orders_for_tomorrow(game.plan.tomorrow)
 }
 
 fn appetite(neighborhood: Neighborhood) -> Text {

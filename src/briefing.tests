@@ -1,5 +1,3 @@
-import ./plan { Timetable }
-
 test "the morning after a neglected day" {
   var game = Season(1)
   game.plan.repairs = [22, none, 23]

@@ -13,6 +13,7 @@ pub type Order =
 
 pub type Command =
   | today(Order)
+  | tomorrow(Order)
   | go
   | plan
   | tomorrow_plan
@@ -102,6 +103,7 @@ pub fn parse(line: Str) -> Command {
     ["go"] => :go
     ["plan"] => :plan
     ["tomorrow", "plan"] => :tomorrow_plan
+    ["tomorrow", ..] => :tomorrow(parse_order(words[1..]))
     ["status"] => :status
     ["log"] => :log(none)
     ["log", day] => :log(day.to_int() else fail Mistake.bad_day)

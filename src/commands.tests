@@ -20,6 +20,27 @@ test "names can be short, and in either case" {
   expect parse("repair d off") == :today(:cancel_repair(:diesel))
 }
 
+test "any order can be given for tomorrow" {
+  line = each("fire b 0-9", "charge off", "cut f m", "repair a", "repair a 2", "repair a off")
+  :today(order) = parse(line) else panic("it isn't an order")
+  expect parse("Tomorrow {line}") == :tomorrow(order)
+}
+
+test "a mistake in an order for tomorrow gets its usual message" {
+  expect parse(
+    each("tomorrow fire", "tomorrow repair", "tomorrow fire wind all")
+  ) fails :unknown_unit
+  expect parse(each("tomorrow charge", "tomorrow fire bertha 25-3")) fails :bad_hours
+  expect parse(each("tomorrow cut", "tomorrow cut moon")) fails :unknown_place
+  expect parse("tomorrow cut farms f") fails :repeated_place
+  expect parse("tomorrow repair agnes 24") fails :bad_repair
+}
+
+test "nothing else can be done tomorrow" {
+  rest = each("", "go", "status", "log one", "quit", "tomorrow plan", "plan 2", "off now")
+  expect parse("tomorrow {rest}") fails :unknown_command
+}
+
 test "each mistake is named" {
   hours = each("", "6", "6-", "-6", "6-6", "24-3", "3-25", "all 1-2", "1-99999999999999999999999")
   expect parse("charge {hours}") fails :bad_hours

@@ -79,6 +79,15 @@ pub fn Plan.orders(self, hour: Hour) -> Orders {
   }
 }
 
+// This includes a booking that's left over from yesterday.
+pub fn Plan.is_booked_today(self, unit: Unit) -> Bool {
+  @repairs[Int(unit)] is some(from) and from < 24
+}
+
+pub fn Plan.cancel_repair_tomorrow(edit self, unit: Unit) {
+  if not @is_booked_today(unit) { @repairs[Int(unit)] = none }
+}
+
 pub fn Plan.cut_order_tomorrow(self) -> CutOrder { @tomorrow.cut_order else @cut_order }
 
 // Apart from its bookings, the plan stands until midnight. Then each order for tomorrow takes the

@@ -5,9 +5,8 @@ import ./crew
 import ./journal
 import ./machines { Unit }
 import ./manual
-import ./plan { Plan }
+import ./plan { Booking, Plan }
 import ./season { Entry, Season }
-import ./town { Hour }
 
 const preview_title = "The plan, by the forecast, for day"
 
@@ -51,6 +50,28 @@ spec fn is_carried_out(order: Order, game: Season, after: Plan) -> Bool {
   after == wanted
 }
 
+// An order for tomorrow sets its own part of tomorrow's plan, and no other. It leaves a machine
+// alone if the crew has her or is coming for her today.
+spec fn is_noted_for_tomorrow(order: Order, game: Season, after: Plan) -> Bool {
+  var wanted = game.plan
+  match order {
+    :fire(unit, timetable) => wanted.tomorrow.is_lit[Int(unit)] = timetable
+    :charge(timetable) => wanted.tomorrow.is_charging = timetable
+    :repair(unit, hour) => if not game.is_in_repair(unit) and not wanted.is_due(Int(unit), 23) {
+      wanted.repairs[Int(unit)] = 24 + (hour else 0)
+    }
+    :cancel_repair(unit) => if not wanted.is_due(Int(unit), 23) { wanted.repairs[Int(unit)] = none }
+    :cut(places) => {
+      fixed = after.tomorrow.cut_order else return false
+      earlier = game.plan.tomorrow.cut_order else game.plan.cut_order
+      if not (fixed.is_led_by(places) and fixed.keeps_the_rest(earlier, places)) { return false }
+      wanted.tomorrow.cut_order = fixed
+    }
+  }
+
+  after == wanted
+}
+
 // What the player orders is what the station does. Only 'go' moves the game on, and looking changes
 // nothing at all.
 spec fn is_obeyed(command: Command, before: Season, after: Season) -> Bool {
@@ -58,6 +79,8 @@ spec fn is_obeyed(command: Command, before: Season, after: Season) -> Bool {
   match command {
     :go => season.is_one_go(before, after)
     :today(order) => stands_still and is_carried_out(order, before, after.plan)
+    :tomorrow(_) if before.day() == season.days - 1 => identical(after, before)
+    :tomorrow(order) => stands_still and is_noted_for_tomorrow(order, before, after.plan)
     :plan | :tomorrow_plan | :status | :log(_) | :rules | :help | :quit => identical(after, before)
   }
 }
@@ -66,9 +89,13 @@ fn obey(edit game: Season, command: Command) -> Text {
   proved require game.ending() is none
   claim is_obeyed(command, old game, game)
 
-  if command is :tomorrow_plan and game.is_last_day() { return "The ship comes at midnight." }
+  if command is :tomorrow(_) | :tomorrow_plan and game.is_last_day() {
+    return "The ship comes at midnight."
+  }
+
   match command {
     :today(order) => order_today(edit game, order)
+    :tomorrow(order) => order_tomorrow(edit game, order)
     :tomorrow_plan => {
       entries = game.preview_tomorrow() else return "By the forecast, the game is lost today."
       hourly(game, preview_title, game.day() + 1, entries)
@@ -110,17 +137,45 @@ fn order_today(edit game: Season, order: Order) -> Text {
   }
 }
 
+fn order_tomorrow(edit game: Season, order: Order) -> Text {
+  match order {
+    :fire(unit, timetable) => {
+      game.plan.tomorrow.is_lit[Int(unit)] = timetable
+      with_outlook(game, briefing.firing_from_midnight(unit, timetable))
+    }
+    :charge(timetable) => {
+      game.plan.tomorrow.is_charging = timetable
+      with_outlook(game, briefing.charging_from_midnight(timetable))
+    }
+    :repair(unit, hour) => book_repair(edit game, unit, 24 + (hour else 0))
+    :cancel_repair(unit) => {
+      game.plan.cancel_repair_tomorrow(unit)
+      with_outlook(game, "No repair is booked for {unit.title} tomorrow.")
+    }
+    :cut(places) => {
+      cut_order = game.plan.cut_order_tomorrow().led_by(places)
+      game.plan.tomorrow.cut_order = cut_order
+      with_outlook(game, briefing.cuts_from_midnight(cut_order))
+    }
+  }
+}
+
 fn with_outlook(game: Season, change: Str) -> Text { "{change}\n{briefing.outlook(game)}" }
 
-fn book_repair(edit game: Season, unit: Unit, hour: Hour) -> Text {
+fn book_repair(edit game: Season, unit: Unit, from: Booking) -> Text {
   if game.is_in_repair(unit) { return "The crew is already at work on {unit.title}." }
-  if hour < game.hour() { return "It's already {game.hour().zero_pad(2)}:00." }
+  if from < game.hour() { return "It's already {game.hour().zero_pad(2)}:00." }
+  is_tomorrow = from >= 24
+  if is_tomorrow and game.plan.is_booked_today(unit) {
+    return "{unit.title} is already booked for today."
+  }
 
-  game.plan.repairs[Int(unit)] = hour
+  game.plan.repairs[Int(unit)] = from
+  day = if is_tomorrow { " tomorrow" } else { "" }
   job = crew.estimate(game.island.machines[Int(unit)])
   with_outlook(
     game,
-    "{unit.title} is booked from {hour.zero_pad(2)}:00: {job.hours} hours, "
+    "{unit.title} is booked from {(from % 24).zero_pad(2)}:00{day}: {job.hours} hours, "
       + "and {job.parts.with_commas()} crowns in parts.",
   )
 }
