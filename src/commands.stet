@@ -14,6 +14,7 @@ pub type Order =
 pub type Command =
   | today(Order)
   | tomorrow(Order)
+  | tomorrow_off
   | go
   | plan
   | tomorrow_plan
@@ -103,6 +104,7 @@ pub fn parse(line: Str) -> Command {
     ["go"] => :go
     ["plan"] => :plan
     ["tomorrow", "plan"] => :tomorrow_plan
+    ["tomorrow", "off"] => :tomorrow_off
     ["tomorrow", ..] => :tomorrow(parse_order(words[1..]))
     ["status"] => :status
     ["log"] => :log(none)

@@ -62,6 +62,7 @@ test parse {
   "go"            => :go
   "plan"          => :plan
   "tomorrow plan" => :tomorrow_plan
+  "tomorrow off"  => :tomorrow_off
   "status"        => :status
   "log"           => :log(none)
   "log 3"         => :log(3)

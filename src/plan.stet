@@ -88,6 +88,11 @@ pub fn Plan.cancel_repair_tomorrow(edit self, unit: Unit) {
   if not @is_booked_today(unit) { @repairs[Int(unit)] = none }
 }
 
+pub fn Plan.drop_tomorrow(edit self) {
+  @tomorrow = Changes {}
+  for unit in Unit.all { @cancel_repair_tomorrow(unit) }
+}
+
 pub fn Plan.cut_order_tomorrow(self) -> CutOrder { @tomorrow.cut_order else @cut_order }
 
 // Apart from its bookings, the plan stands until midnight. Then each order for tomorrow takes the

@@ -3,9 +3,9 @@ import ./briefing
 import ./commands { Command, Order, timetable_text }
 import ./crew
 import ./journal
-import ./machines { Unit }
+import ./machines { Unit, unit_count }
 import ./manual
-import ./plan { Booking, Plan }
+import ./plan { Booking, Changes, Plan }
 import ./season { Entry, Season }
 
 const preview_title = "The plan, by the forecast, for day"
@@ -72,6 +72,13 @@ spec fn is_noted_for_tomorrow(order: Order, game: Season, after: Plan) -> Bool {
   after == wanted
 }
 
+spec fn is_tomorrow_dropped(before: Plan, after: Plan) -> Bool {
+  after == Plan { ..before, repairs: after.repairs, tomorrow: Changes {} }
+    and every at in 0..unit_count {
+      after.repairs[at] == (if before.is_due(at, 23) { before.repairs[at] } else { none })
+    }
+}
+
 // What the player orders is what the station does. Only 'go' moves the game on, and looking changes
 // nothing at all.
 spec fn is_obeyed(command: Command, before: Season, after: Season) -> Bool {
@@ -79,8 +86,9 @@ spec fn is_obeyed(command: Command, before: Season, after: Season) -> Bool {
   match command {
     :go => season.is_one_go(before, after)
     :today(order) => stands_still and is_carried_out(order, before, after.plan)
-    :tomorrow(_) if before.day() == season.days - 1 => identical(after, before)
+    :tomorrow(_) | :tomorrow_off if before.day() == season.days - 1 => identical(after, before)
     :tomorrow(order) => stands_still and is_noted_for_tomorrow(order, before, after.plan)
+    :tomorrow_off => stands_still and is_tomorrow_dropped(before.plan, after.plan)
     :plan | :tomorrow_plan | :status | :log(_) | :rules | :help | :quit => identical(after, before)
   }
 }
@@ -89,13 +97,17 @@ fn obey(edit game: Season, command: Command) -> Text {
   proved require game.ending() is none
   claim is_obeyed(command, old game, game)
 
-  if command is :tomorrow(_) | :tomorrow_plan and game.is_last_day() {
+  if command is :tomorrow(_) | :tomorrow_off | :tomorrow_plan and game.is_last_day() {
     return "The ship comes at midnight."
   }
 
   match command {
     :today(order) => order_today(edit game, order)
     :tomorrow(order) => order_tomorrow(edit game, order)
+    :tomorrow_off => {
+      game.plan.drop_tomorrow()
+      with_outlook(game, "Tomorrow follows today's plan.")
+    }
     :tomorrow_plan => {
       entries = game.preview_tomorrow() else return "By the forecast, the game is lost today."
       hourly(game, preview_title, game.day() + 1, entries)

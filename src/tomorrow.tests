@@ -57,7 +57,7 @@ test "day 13 looks ahead to day 14, which has no tomorrow" {
     .starts_with("--- The plan, by the forecast, for day 14 ---")
   expect not say(edit game, "go").contains("Tomorrow")
   plan = copy game.plan
-  rest = each("plan", "fire b off", "charge off", "cut f", "repair b 3", "repair b off")
+  rest = each("plan", "off", "fire b off", "charge off", "cut f", "repair b 3", "repair b off")
   expect say(edit game, "tomorrow {rest}") == "The ship comes at midnight." and game.plan == plan
   expect say(edit game, "tomorrow repair b 24").starts_with("Give the repair a starting hour")
 
@@ -206,4 +206,24 @@ test "an order for tomorrow is taken even if today would be lost" {
     If the forecast holds: CUTS all day; -16,032 crowns.
     The Harbor would run OUT OF PATIENCE at 13:00.
     """
+}
+
+test "'tomorrow off' drops all of tomorrow's orders and bookings" {
+  var game = after(1, ["tomorrow repair bertha 3", "tomorrow charge all"])
+  expect say(edit game, "tomorrow off") == """
+    Tomorrow follows today's plan.
+    If the forecast holds: CUTS at 10-11 17-22; +5,650 crowns.
+    Tomorrow: CUTS at 5-18; +1,554 crowns.
+    The Market would run OUT OF PATIENCE at 17:00 tomorrow.
+    """
+}
+
+test "'tomorrow off' keeps today's orders and bookings" {
+  var game = after(1, ["repair diesel 23", "charge 0-5"])
+  before = say(edit game, "status")
+  for rest in ["fire a off", "charge all", "cut c", "repair b", "off"] {
+    _ = say(edit game, "tomorrow {rest}")
+  }
+
+  expect say(edit game, "status") == before
 }
