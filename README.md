@@ -17,6 +17,14 @@ Each morning shows the station, the town and an imperfect forecast. Change the p
     plan                  preview the day by the forecast
     go                    run it, and read the hourly log
 
+Repairs and warm-ups run past midnight, so the outlook after each order covers tomorrow too. Put
+`tomorrow` before an order to plan for it. Tomorrow follows today in all that you leave alone.
+
+    tomorrow fire bertha all    from midnight, and then from day to day
+    tomorrow repair agnes 2     send the crew at 02:00 tomorrow
+    tomorrow plan               preview tomorrow, from where today's preview ends
+    tomorrow off                drop all of tomorrow's orders and bookings
+
 `help` lists the commands, and `rules` has the prices and the key to the log.
 
 | Machine | Warm-up | Output | Change in an hour | |

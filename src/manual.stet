@@ -25,6 +25,9 @@ pub const help = """
   repair MACHINE HOUR  Book the crew. With no hour it's now, and 'off' cancels.
   cut PLACE...         Put these places first in the order for emergency cuts.
   plan                 Preview the rest of today, hour by hour, by the forecast.
+  tomorrow ORDER       Give a fire, charge, repair or cut order for tomorrow.
+  tomorrow plan        Preview tomorrow, from where today's preview ends.
+  tomorrow off         Drop all of tomorrow's orders and bookings.
   go                   Run until midnight, or until something breaks down.
   status               Show the station, the town and the forecast.
   log DAY              Show a day's log again. With no day, it's the latest.
@@ -33,6 +36,9 @@ pub const help = """
 
   HOURS are like '6-22' (06:00 until 22:00), '5-9 16-22', '22-4', 'all' or 'off'.
   Your plan stands from day to day. Names can be shortened, as in 'fire d 15-22'.
+  Tomorrow follows today, except where you've given an order for it, such as
+  'tomorrow fire bertha 0-9'. That takes effect at midnight, and then stands.
+  A machine has one booking at most. With no hour, tomorrow's is for 00:00.
   """
 
 fn machine_table() -> Text {

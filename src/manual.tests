@@ -29,3 +29,8 @@ test "the rules give each machine's ratings, each place's needs and the prices" 
     charge. 'lost' is wasted energy, and 'mood' is the lowest patience in town.
     """
 }
+
+test "the help explains planning tomorrow, and fits a terminal" {
+  expect help.contains(each("tomorrow ORDER", "tomorrow plan", "tomorrow off", "at midnight"))
+  expect help.lines().all(line => line.char_count() <= 80)
+}
