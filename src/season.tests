@@ -1,4 +1,4 @@
-import ./plan { all_day, no_hours }
+import ./plan { Changes, all_day, no_hours }
 
 fn flat_out(seed: Int) -> Season {
   var season = Season(seed)
@@ -195,6 +195,62 @@ test "tomorrow's preview starts where today's ends, and uses tomorrow's forecast
   expect tomorrow[0].before == season.preview().last()?.after
   expect tomorrow.map(entry => entry.report.sky) == season.forecast(1)
   expect tomorrow.find_where(entry => entry.report.shift?.unit == :diesel) == 2
+}
+
+type TwoDays = Int where 0 <= it < 48
+
+// Returns a season that's this many hours old, with these orders waiting.
+fn planned(seed: Int, hours: TwoDays, tomorrow: Changes, repairs: [TwoDays?; 3]) -> Season {
+  var season = flat_out(seed)
+  for _ in 0..hours { season.play_hour() }
+  season.plan.tomorrow = tomorrow
+  for at, from in repairs {
+    if from is some(hour) { season.plan.repairs[at] = hour }
+  }
+
+  season
+}
+
+test "tomorrow goes as previewed if the forecast is right and nothing breaks" (
+  seed: Int,
+  hours: TwoDays,
+  tomorrow: Changes,
+  repairs: [TwoDays?; 3],
+) {
+  var season = planned(seed, hours, tomorrow, repairs)
+  if season.ending() is not none { return }
+  for edit day in season.weather { day.actual = day.forecast }
+  shown = season.preview_tomorrow()
+  midnight = (season.day() + 1) * 24
+  while season.ending() is none and season.log.size < midnight + 24 { season.play() }
+
+  has_broken = season.log[hours..].any(entry => not entry.report.failures.is_empty())
+  if has_broken { return }
+  expect (shown is none) == (season.log.size <= midnight)
+  if shown is some(entries) {
+    expect entries.size == 24
+    expect season.log[midnight..] == entries.first_items(season.log.size - midnight)
+  }
+}
+
+test "the previews give away neither the real weather nor the luck" (
+  seed: Int,
+  hours: TwoDays,
+  tomorrow: Changes,
+  repairs: [TwoDays?; 3],
+  other_seed: Int,
+) {
+  season = planned(seed, hours, tomorrow, repairs)
+  if season.ending() is not none { return }
+  other = Season(other_seed)
+  var twin = Season { ..season, dice: other.dice }
+  for day in season.day() + 1..days { twin.weather[day].actual = other.weather[day].actual }
+  for hour in season.hour()..24 {
+    twin.weather[season.day()].actual[hour] = other.weather[0].actual[hour]
+  }
+
+  expect twin.preview() == season.preview()
+  expect twin.preview_tomorrow() == season.preview_tomorrow()
 }
 
 test "there's a tomorrow after an empty cash box, but not after debt" {

@@ -65,6 +65,24 @@ test "any command can be given at any point in a season" (seed: Int, script: Lis
   }
 }
 
+test "no orders for tomorrow change anything before midnight" (
+  seed: Int,
+  today: List<Order>,
+  tomorrow: List<Order>,
+  is_dropped: Bool,
+) {
+  var plain = Season(seed)
+  for order in today { _ = obey(edit plain, :today(order)) }
+  var game = copy plain
+  while plain.day() == 0 and plain.ending() is none {
+    for order in tomorrow { _ = obey(edit game, :tomorrow(order)) }
+    if is_dropped { _ = obey(edit game, :tomorrow_off) }
+    plain.play()
+    game.play()
+    expect game.log == plain.log
+  }
+}
+
 test "any line gets a reply" (line: Text) {
   var game = Season(1)
   expect not respond(edit game, line).text.is_blank()
@@ -141,7 +159,20 @@ test "a repair can't be canceled before its last hour, and can be booked again a
 test "looking around, or a mistake, leaves the game just as it was" {
   var (game, _) = stopped_game()
   var untouched = copy game
-  line = each("plan", "status", "log", "log 99", "rules", "help", "go on", "cut h h", "repair a 0")
+  line = each(
+    "plan",
+    "status",
+    "log",
+    "log 99",
+    "rules",
+    "help",
+    "go on",
+    "cut h h",
+    "repair a 0",
+    "tomorrow plan",
+    "tomorrow",
+    "tomorrow cut h h",
+  )
   expect not respond(edit game, line).is_last and game.plan == untouched.plan
   game.play()
   untouched.play()
