@@ -67,8 +67,20 @@ And of the game as a whole:
   even the last. It's won just when 14 days pass without that.
 - `go` stops after the first hour that ends the day, breaks a machine or ends the game, and no
   sooner. No game is played on after its end, and no command but `quit` closes it sooner.
-- Only `go` changes the island or the log. `plan`, `status`, `log` and a line that isn't understood
-  change nothing at all.
+- Only `go` changes the island or the log. `plan`, `tomorrow plan`, `status`, `log` and a line that
+  isn't understood change nothing at all.
+
+And of planning tomorrow:
+- An order for tomorrow makes its own change to tomorrow's plan, and no other. It's ignored on
+  day 14, and so is a booking for a machine that's under repair or waiting for the crew today.
+- No `tomorrow` command changes the station's orders for any hour of today, or the weather, the dice
+  or the cash.
+- An order for tomorrow is kept through plain orders and pauses, until you replace or drop it. At
+  midnight it takes the place of its own part of the plan, and the other parts stay as they were.
+- The crew isn't sent before a booking's day and hour, and today's leftovers go ahead of tomorrow's
+  bookings.
+- The hours in both previews are the same whatever the real weather and the dice. That they come
+  true when the forecast is right and nothing breaks is only tested.
 
 ### Where the proofs stop
 - They begin at a command that has been read, and end at the log's entries, before printing.
@@ -79,11 +91,12 @@ And of the game as a whole:
 - A machine is proved to break down only on a bad roll while it runs. The dice are only tested.
 
 ## What's only tested
-Reading commands, all that's printed, the preview of a plan, the numbers and formulas above, and the
-weather. So are the amounts of fuel, wear, patience and extra hunger, the order of bookings for the
-same hour, that a seed repeats, and that the game doesn't crash. Generated seasons are audited hour
-by hour from their logs, and one season's energy and cash from what the built game prints. Scripted
-keepers show that care usually wins, and that doing nothing or firing everything loses.
+Reading commands, all that's printed, that the previews are right, the numbers and formulas above,
+and the weather. So are the amounts of fuel, wear, patience and extra hunger, the order of bookings
+for the same hour, that a seed repeats, and that the game doesn't crash. Generated seasons are
+audited hour by hour from their logs, and against a diary of the orders given for each day. One
+season's energy and cash are audited from what the built game prints. Scripted keepers show that
+care usually wins, and that doing nothing or firing everything loses.
 
 ## What's checked as it runs
 Where the compiler can't prove that a number stays in its range, as the battery's charge has to, or

@@ -55,6 +55,11 @@ fn Plan.repair_due(self, hour: Hour) -> Unit? {
     @is_due(Int(unit), hour) and every at in 0..unit_count { not @is_booked_before(at, Int(unit)) }
   }
 
+  // Bookings for the same hour go Agnes, Bertha, then the diesel.
+  claim if result is some(unit) {
+    every at in 0..Int(unit) { @repairs[at] != @repairs[Int(unit)] }
+  }
+
   Unit.all
     .filter(unit => @repairs[Int(unit)] is some(from) and from <= hour)
     .min_by(unit => @repairs[Int(unit)] else panic("only booked machines are left"))
@@ -67,7 +72,7 @@ pub spec fn Plan.calls_for(self, hour: Hour, orders: Orders) -> Bool {
 }
 
 pub fn Plan.orders(self, hour: Hour) -> Orders {
-  claim @calls_for(hour, result)
+  claim @calls_for(hour, result) and result.repair == @repair_due(hour)
 
   var is_lit = [false; unit_count]
   for at in 0..unit_count { is_lit[at] = @is_lit[at][hour] }
@@ -86,6 +91,20 @@ pub fn Plan.is_booked_today(self, unit: Unit) -> Bool {
 
 pub fn Plan.cancel_repair_tomorrow(edit self, unit: Unit) {
   if not @is_booked_today(unit) { @repairs[Int(unit)] = none }
+}
+
+// Two plans differ in nothing but their orders and bookings for tomorrow.
+pub spec fn Plan.has_same_today(self, other: Plan) -> Bool {
+  other == Plan { ..self, repairs: other.repairs, tomorrow: other.tomorrow }
+    and every at in 0..unit_count {
+      @repairs[at] == other.repairs[at] or not (@is_due(at, 23) or other.is_due(at, 23))
+    }
+}
+
+// The station can't tell such plans apart in any hour of today.
+pub proof fn tomorrow_waits_for_midnight(plan: Plan, other: Plan, hour: Hour) {
+  require plan.has_same_today(other)
+  claim plan.orders(hour) == other.orders(hour)
 }
 
 pub fn Plan.drop_tomorrow(edit self) {

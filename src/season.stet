@@ -174,6 +174,14 @@ spec fn keeps_bookings(before: Plan, played: [Entry], is_midnight: Bool, after: 
   }
 }
 
+pub spec fn differs_only_in_plan(before: Season, after: Season) -> Bool {
+  after.log == before.log
+    and after.island == before.island
+    and after.cash == before.cash
+    and after.weather == before.weather
+    and identical(after.dice, before.dice)
+}
+
 pub spec fn is_one_go(before: Season, after: Season) -> Bool {
   // It adds to the log, and never rewrites it.
   start = before.log.size
@@ -249,4 +257,15 @@ pub fn Season.preview_tomorrow(self) -> List<Entry>? {
   if today.any(entry => entry.after.neighborhoods.any(each => each.patience == 0)) { return none }
   if @cash + today.sum(entry => entry.books.profit()) < 0 { return none }
   foresee(edit island, edit plan, @forecast(@day() + 1), 0)
+}
+
+// Two seasons that look the same to the player have the same previews, whatever their real weather
+// and their dice.
+pub proof fn previews_give_nothing_away(a: Season, b: Season) {
+  require a.ending() is none and b.ending() is none
+  require a.plan == b.plan and a.island == b.island and a.cash == b.cash
+  require a.log.size == b.log.size and a.weather.size == days and b.weather.size == days
+  require every day in 0..days { a.weather[day].forecast == b.weather[day].forecast }
+  claim a.preview() == b.preview()
+  claim a.preview_tomorrow() == b.preview_tomorrow()
 }

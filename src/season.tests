@@ -263,6 +263,24 @@ test "there's a tomorrow after an empty cash box, but not after debt" {
   expect season.preview_tomorrow() is none
 }
 
+test "there's no tomorrow after patience runs out, even if some would be back by midnight" {
+  var found = 0
+  for seed in 0..300 {
+    var season = Season(seed)
+    while season.ending() is none {
+      is_angry = season.preview().map(entry => entry.after.neighborhoods.any(n => n.patience == 0))
+      if is_angry.has(true) and is_angry.last() == false {
+        expect season.preview_tomorrow() is none
+        found += 1
+      }
+
+      season.play()
+    }
+  }
+
+  expect found > 0
+}
+
 test "there's no tomorrow on the last day" {
   expect before_the_last_hour().preview_tomorrow() is none
 }

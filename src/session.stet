@@ -82,7 +82,7 @@ spec fn is_tomorrow_dropped(before: Plan, after: Plan) -> Bool {
 // What the player orders is what the station does. Only 'go' moves the game on, and looking changes
 // nothing at all.
 spec fn is_obeyed(command: Command, before: Season, after: Season) -> Bool {
-  stands_still = after.log == before.log and after.island == before.island
+  stands_still = season.differs_only_in_plan(before, after)
   match command {
     :go => season.is_one_go(before, after)
     :today(order) => stands_still and is_carried_out(order, before, after.plan)
@@ -96,6 +96,11 @@ spec fn is_obeyed(command: Command, before: Season, after: Season) -> Bool {
 fn obey(edit game: Season, command: Command) -> Text {
   proved require game.ending() is none
   claim is_obeyed(command, old game, game)
+
+  // No command for tomorrow changes anything before midnight.
+  claim if command is :tomorrow(_) | :tomorrow_off | :tomorrow_plan {
+    (old game).plan.has_same_today(game.plan)
+  }
 
   if command is :tomorrow(_) | :tomorrow_off | :tomorrow_plan and game.is_last_day() {
     return "The ship comes at midnight."
