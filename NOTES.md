@@ -1,9 +1,13 @@
 # Notes
 
 ## Open questions about the spec
-- **What does `tomorrow repair agnes off` say while she's under repair?** The ticket doesn't single
-  that out. It says "No repair is booked for Agnes tomorrow.", as it does when she's booked for
-  today, and the repair goes on. Only the plain command says that she's in pieces.
+- **What if the battery can't make up what the throttle holds back?** The ticket doesn't say. Cutting
+  somebody would break rule 4, so the battery gives all it can, and the diesel goes over the throttle
+  by just what's still missing.
+- **Is rule 12 about one hour, or two whole seasons?** It's taken as one hour, from the same island.
+  A battery that the throttle has run down is refilled in later charging hours, so those can burn
+  more than in a season that never had a throttle. The ticket's own case with seed 2 does that: 90 L
+  at 19:00 on day 2, against 76.
 
 ## Rules that must always hold
 1. In every hour, the energy supplied equals the energy used, stored or lost.
@@ -20,17 +24,25 @@
    nor my luck.
 10. No order for tomorrow is lost unless I replace or drop it, and no repair begins early or is done
     twice.
+11. Seasons played without a throttle run exactly as they did before there was one.
+12. In no hour does the throttle make the diesel burn more oil than it would have without it.
 
 ## Other rules
 - A breakdown pauses the day. It goes on from the next hour, under whatever today's plan says by
   then. The pause doesn't bring tomorrow's orders forward.
 - Nobody is relit out of order, even when a later, larger cut makes room for a small place.
 - `risk/day` is the chance over 24 hours at the present wear, without the wear that the day adds.
-- The plan has five parts: each machine's firing hours, the charging hours and the cut order.
-  Tomorrow follows today, except in parts that have an order for tomorrow, even one that's the same
-  as today's. Plain orders never change those. At midnight they become the plan.
+- The plan has six parts: each machine's firing hours, the charging hours, the cut order and the
+  throttle. Tomorrow follows today, except in parts that have an order for tomorrow, even one that's
+  the same as today's. Plain orders never change those. At midnight they become the plan.
 - `tomorrow cut` puts its places first in tomorrow's order as it then stands, and fixes all five.
-- `status` lists tomorrow's orders under the battery: Agnes, Bertha, the diesel, charge, then cut.
+- `status` lists tomorrow's orders under the battery: Agnes, Bertha, the diesel, charge, cut, then
+  the throttle. A throttle that's set ends the battery's own line.
+- The throttle is one whole number from 100 to 600, in digits, or `off`, which is how the game begins.
+- What the diesel would have made for the town beyond its throttle comes from the battery, even in a
+  charging hour. It works to fill the battery only up to the throttle.
+- The throttle doesn't light the diesel or put it out, or change how the wind and the boilers are
+  loaded. `spare` still counts all that the diesel could make.
 - A tripped machine relights by itself, and the trip wears it. A broken one waits for the crew. Both
   lose their warmth.
 - Only a breakdown or a trip jolts the other machines. A gale, or putting a machine out, doesn't.
@@ -45,7 +57,8 @@
   queue. But it can't be booked for tomorrow while it's under repair or waiting for the crew today.
   With no hour, a booking for tomorrow is for 00:00.
 - `repair agnes off` cancels her booking for either day. `tomorrow repair agnes off` and
-  `tomorrow off` only cancel bookings for tomorrow.
+  `tomorrow off` only cancel bookings for tomorrow. While she's under repair,
+  `tomorrow repair agnes off` says "No repair is booked for Agnes tomorrow.", and the repair goes on.
 - Parts are paid for when a repair begins, even on credit, and a repair that has begun can't be
   canceled. Mending a breakdown takes twice the hours of an overhaul, and five times the parts.
 - The turbines stop in a gale. Wind that nobody can use counts as supplied and lost.
