@@ -1,6 +1,6 @@
 // Shares an hour's load among the wind, the generators and the battery. Since each step of the
 // game is an hour, a kW of power is also a kWh of energy.
-import ./machines { Band, unit_count }
+import ./machines { Band, Unit, unit_count }
 
 pub const battery_capacity = 2400  // kWh
 pub const battery_rate = 600       // kW, in or out
@@ -9,12 +9,28 @@ pub type Charge = Int where 0 <= it <= battery_capacity
 
 pub fn battery_power(charge: Charge) -> Size { min(charge, battery_rate) }
 
+// The output that the player would like the diesel to keep to.
+pub type Throttle = off | at(DieselOutput)
+pub type DieselOutput = Int where 100 <= it <= 600  // kW
+
 // What the station has to work with in an hour.
 pub data Supply { wind: Size, bands: [Band; unit_count], charge: Charge }
 
 // The largest load that can be served.
 pub fn Supply.limit(self) -> Size {
   @wind + @bands.sum(band => band.high) + battery_power(@charge)
+}
+
+// The throttle lowers the top of the diesel's band, but never so far that `load` can't be served.
+fn Supply.throttled_bands(self, load: Size, throttle: Throttle) -> [Band; unit_count] {
+  proved require load <= @limit()
+
+  :at(wanted) = throttle else return @bands
+  var bands = @bands
+  edit diesel = bands[Int(Unit.diesel)]
+  needed = diesel.high - (@limit() - load)
+  diesel.high = max(wanted, needed).clamp(diesel.low, diesel.high)
+  bands
 }
 
 // Where an hour's energy came from and where it went.
@@ -48,6 +64,19 @@ pub spec fn is_thrifty(charge: Charge, flow: Flow) -> Bool {
     and (flow.dumped == 0 or intake == battery_rate or charge + intake == battery_capacity)
 }
 
+// The machine is the diesel, and it has reached its throttle.
+pub spec fn is_throttled(at: Int, output: Int, throttle: Throttle) -> Bool {
+  at == Int(Unit.diesel) and throttle is :at(wanted) and output >= wanted
+}
+
+// The diesel only goes over its throttle for the town's sake, once the battery gives all it can.
+pub spec fn keeps_to_throttle(charge: Charge, throttle: Throttle, flow: Flow) -> Bool {
+  :at(wanted) = throttle else return true
+  flow.outputs[Int(Unit.diesel)] <= wanted
+    or (flow.drawn == min(charge, battery_rate)
+      and flow.stored + flow.charging_loss + flow.dumped == 0)
+}
+
 // No machine is above the bottom of its band until the cheaper ones are at the top of theirs.
 spec fn is_cheapest_first(bands: [Band; unit_count], outputs: [Size; unit_count]) -> Bool {
   every dearer in 0..unit_count {
@@ -74,8 +103,9 @@ fn load_machines(bands: [Band; unit_count], wanted: Int) -> [Size; unit_count] {
 }
 
 // Serves `load` from the wind, then the generators, and the battery last. A surplus always goes to
-// the battery, but the generators only work harder to fill it while `is_charging`.
-pub fn dispatch(supply: Supply, load: Size, is_charging: Bool) -> Flow {
+// the battery, but the generators only work harder to fill it while `is_charging`. Beyond its
+// throttle, the diesel comes after the battery.
+pub fn dispatch(supply: Supply, load: Size, is_charging: Bool, throttle: Throttle = :off) -> Flow {
   proved require load <= supply.limit()
   claim is_balanced(result) and result.used == load and result.wind == supply.wind
   claim every at in 0..unit_count {
@@ -94,21 +124,26 @@ pub fn dispatch(supply: Supply, load: Size, is_charging: Bool) -> Flow {
     result.drawn == 0 and every at in 0..unit_count { result.outputs[at] == supply.bands[at].low }
   }
 
-  // The machines do their utmost before the battery is drawn on or a charging hour is wasted, and
-  // otherwise they don't work to fill it.
+  // The machines do their utmost, or reach the throttle, before the battery is drawn on or a
+  // charging hour is wasted, and otherwise they don't work to fill it.
   spec taken = result.stored + result.charging_loss
   spec has_room = taken < min(battery_rate, battery_capacity - supply.charge)
   claim if result.drawn > 0 or (is_charging and has_room) {
-    every at in 0..unit_count { result.outputs[at] == supply.bands[at].high }
+    every at in 0..unit_count {
+      result.outputs[at] == supply.bands[at].high or is_throttled(at, result.outputs[at], throttle)
+    }
   }
 
   claim if taken > 0 and not is_charging {
     every at in 0..unit_count { result.outputs[at] == supply.bands[at].low }
   }
 
+  claim result.outputs[Int(Unit.diesel)] == supply.bands[Int(Unit.diesel)].low
+    or keeps_to_throttle(supply.charge, throttle, result)
+
   room = min(battery_rate, battery_capacity - supply.charge)
   wanted = if is_charging { load + room } else { load }
-  outputs = load_machines(supply.bands, wanted - supply.wind)
+  outputs = load_machines(supply.throttled_bands(load, throttle), wanted - supply.wind)
   made = supply.wind + outputs.sum()
   surplus = max(made - load, 0)
   intake = min(surplus, room)

@@ -32,3 +32,33 @@ test "a surplus fills the battery, and the rest is dumped" {
   expect flow.outputs == [500, 0, 100]
   expect flow.stored == 90 and flow.lost() == 410 and flow.supplied() == 1500
 }
+
+test "what the diesel would have made beyond its throttle comes from the battery" {
+  flow = dispatch(supply(200, 1000), 1550, each(false, true), :at(200))
+  expect flow.outputs == [900, 0, 200] and flow.drawn == 250 and flow.stored == 0
+}
+
+test "the diesel charges the battery only up to its throttle, and the boilers as ever" {
+  flow = dispatch(supply(0, 0), 700, true, :at(250))
+  expect flow.outputs == [900, 0, 250] and flow.stored == 405 and flow.charging_loss == 45
+}
+
+test "below its throttle, the diesel runs as it would without one" {
+  load = each(0, 1000, 1400)
+  expect dispatch(supply(200, 1000), load, false, :at(300))
+    == dispatch(supply(200, 1000), load, false)
+}
+
+test "the diesel goes over its throttle by just what the battery can't give" {
+  for (charge, load, diesel) in [
+    (0, 1300, 400),
+    (50, 1300, 350),
+    (199, 1300, 201),
+    (200, 1300, 200),
+    (2400, 1701, 201),
+    (2400, 2100, 600),
+  ] {
+    flow = dispatch(supply(0, charge), load, each(false, true), :at(200))
+    expect flow.outputs == [900, 0, diesel] and flow.drawn == min(charge, 600) and flow.stored == 0
+  }
+}

@@ -2,7 +2,7 @@
 import ./crew { Shift }
 import ./cuts { CutOrder }
 import ./failures { Failure, Luck }
-import ./grid { Charge, Flow, Supply }
+import ./grid { Charge, Flow, Supply, Throttle }
 import ./machines { Band, Machine, Unit, unit_count }
 import ./rules
 import ./town { Hour, Neighborhood, is_due_demand, is_hour_spent, place_count }
@@ -13,6 +13,7 @@ pub data Orders {
   is_lit: [Bool; unit_count],
   is_charging: Bool,
   cut_order: CutOrder,
+  throttle: Throttle = :off,
   repair: Unit? = none,
 }
 
@@ -175,7 +176,7 @@ pub fn Island.run_hour(edit self, hour: Hour, sky: Sky, luck: Luck, orders: Orde
   limit = supply.limit()
   demands = demands_of(@neighborhoods, hour, sky)
   served = orders.cut_order.cut(demands, limit)
-  flow = grid.dispatch(supply, served.load, orders.is_charging)
+  flow = grid.dispatch(supply, served.load, orders.is_charging, orders.throttle)
   prove rules.uses_the_battery_well(old self, orders, flow)
   prove rules.burns_the_cheapest_fuel(old self, flow)
 

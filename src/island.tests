@@ -112,3 +112,28 @@ test "a machine carries on while one of the others breaks and the crew has the o
   expect report.failures == [:broke_down(:agnes, 1200)] and report.shift?.unit == :diesel
   expect report.flow.outputs == [0, 750, 0] and not report.is_dark.has(true)
 }
+
+test "the throttle neither lights the diesel nor puts it out" {
+  var island = Island()
+  cold = Orders { ..firing([:agnes]), throttle: :at(100) }
+  expect island.run_hour(0, calm, failures.good_luck, cold).fuel[2] == 0
+  lit = Orders { ..firing([:agnes, :diesel]), throttle: :at(100) }
+  oil = List.filled_by(3, at => island.run_hour(at + 1, calm, failures.good_luck, lit).fuel[2])
+  expect oil == [20, 48, 48]
+}
+
+test "nobody is cut to keep the diesel to its throttle" {
+  var island = at_full_power(20)
+  orders = Orders { ..firing([:diesel]), throttle: :at(100) }
+  report = island.run_hour(0, calm, failures.good_luck, orders)
+  expect not report.has_cuts() and report.spare() == 0
+  expect report.flow.outputs == [0, 0, 600] and island.charge == 0
+}
+
+test "after a cut, the diesel goes over its throttle only for those who are left" {
+  var island = at_full_power(19)
+  orders = Orders { ..firing([:diesel]), throttle: :at(100) }
+  report = island.run_hour(0, calm, failures.good_luck, orders)
+  expect report.is_dark == [false, false, true, false, false]
+  expect report.flow.outputs == [0, 0, 560 - 19] and island.charge == 0
+}

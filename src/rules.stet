@@ -70,7 +70,9 @@ pub spec fn holds_no_machine_back(
 }
 
 pub spec fn uses_the_battery_well(before: Island, orders: Orders, flow: Flow) -> Bool {
-  grid.is_thrifty(before.charge, flow) and charges_as_ordered(before, orders, flow)
+  grid.is_thrifty(before.charge, flow)
+    and charges_as_ordered(before, orders, flow)
+    and grid.keeps_to_throttle(before.charge, orders.throttle, flow)
 }
 
 // A machine makes no more than it must while a cheaper one could take the load.
@@ -130,8 +132,9 @@ spec fn utmost(before: Machine, output: Int) -> Int {
 // The least that a machine which goes on running can be turned down to.
 spec fn lowest(before: Machine) -> Int { max(before.unit.least, before.output - before.unit.ramp) }
 
-// The machines give their all before the battery is drawn on, or goes short in a charging hour. In
-// other hours, they only make a surplus if they can't be turned down any further.
+// The machines give their all, or reach the throttle, before the battery is drawn on or goes short
+// in a charging hour. In other hours, they only make a surplus if they can't be turned down any
+// further.
 spec fn charges_as_ordered(before: Island, orders: Orders, flow: Flow) -> Bool {
   intake = flow.stored + flow.charging_loss
   has_room = intake < min(grid.battery_rate, grid.battery_capacity - before.charge)
@@ -140,8 +143,8 @@ spec fn charges_as_ordered(before: Island, orders: Orders, flow: Flow) -> Bool {
   every at in 0..unit_count {
     machine = before.machines[at]
     output = flow.outputs[at]
-    (not wants_more or output == utmost(machine, output))
-      and (not wants_less or output <= lowest(machine))
+    is_at_top = output == utmost(machine, output) or grid.is_throttled(at, output, orders.throttle)
+    (not wants_more or is_at_top) and (not wants_less or output <= lowest(machine))
   }
 }
 
