@@ -1,5 +1,6 @@
 // The player's schedule. It stays in force from day to day until it's changed.
 import ./cuts { CutOrder }
+import ./grid { Throttle }
 import ./island { Orders }
 import ./machines { Unit, unit_count }
 import ./town { Hour }
@@ -20,12 +21,14 @@ pub data Changes {
   is_lit: [Timetable?; unit_count] = [none; unit_count],
   is_charging: Timetable? = none,
   cut_order: CutOrder? = none,
+  throttle: Throttle? = none,
 }
 
 pub data Plan {
   is_lit: [Timetable; unit_count],
   is_charging: Timetable,
   cut_order: CutOrder,
+  throttle: Throttle,
   repairs: [Booking?; unit_count],
   tomorrow: Changes = Changes {},
 }
@@ -36,6 +39,7 @@ pub fn Plan.new() -> Plan {
     is_lit: [all_day, no_hours, no_hours],
     is_charging: no_hours,
     cut_order: CutOrder.standard(),
+    throttle: :off,
     repairs: [none; unit_count],
   }
 }
@@ -67,6 +71,7 @@ fn Plan.repair_due(self, hour: Hour) -> Unit? {
 
 pub spec fn Plan.calls_for(self, hour: Hour, orders: Orders) -> Bool {
   orders.cut_order == @cut_order
+    and orders.throttle == @throttle
     and orders.is_charging == @is_charging[hour]
     and every at in 0..unit_count { orders.is_lit[at] == @is_lit[at][hour] }
 }
@@ -80,6 +85,7 @@ pub fn Plan.orders(self, hour: Hour) -> Orders {
     is_lit,
     is_charging: @is_charging[hour],
     cut_order: @cut_order,
+    throttle: @throttle,
     repair: @repair_due(hour),
   }
 }
@@ -121,6 +127,7 @@ pub spec fn Plan.is_kept(self, is_midnight: Bool, after: Plan) -> Bool {
   after.tomorrow == Changes {}
     and after.is_charging == (@tomorrow.is_charging else @is_charging)
     and after.cut_order == (@tomorrow.cut_order else @cut_order)
+    and after.throttle == (@tomorrow.throttle else @throttle)
     and every at in 0..unit_count { after.is_lit[at] == (@tomorrow.is_lit[at] else @is_lit[at]) }
 }
 
@@ -147,6 +154,7 @@ pub fn Plan.pass_midnight(edit self) {
 
   if @tomorrow.is_charging is some(timetable) { @is_charging = timetable }
   @cut_order = @cut_order_tomorrow()
+  if @tomorrow.throttle is some(throttle) { @throttle = throttle }
   @tomorrow = Changes {}
   for edit repair in @repairs {
     if repair is some(from) { repair = from - 24 }

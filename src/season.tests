@@ -1,3 +1,4 @@
+import ./grid { Throttle }
 import ./plan { Changes, all_day, no_hours }
 
 fn flat_out(seed: Int) -> Season {
@@ -162,6 +163,17 @@ test "an order for tomorrow is used up at midnight, so it doesn't undo a later o
   expect season.log.all(entry => not entry.orders.is_charging)
 }
 
+test "the throttle begins off, stands from day to day, and can be changed from midnight" {
+  var season = flat_out(1)
+  season.plan.tomorrow.throttle = :at(200)
+  for _ in 0..48 { season.play_hour() }
+  season.plan.tomorrow.throttle = :off
+  for _ in 0..48 { season.play_hour() }
+  for at, entry in season.log {
+    expect entry.orders.throttle == (if 24 <= at < 72 { :at(200) } else { :off })
+  }
+}
+
 test "the preview uses the forecast, and the day uses the real weather" (seed: Int) {
   var season = flat_out(seed)
   expect season.preview().map(entry => entry.report.sky) == season.forecast(0)
@@ -300,6 +312,7 @@ type Move =
   | fire(Unit, Hour, Hour, Bool)
   | charge(Hour, Bool)
   | cut_first(Place)
+  | throttle(Throttle)
   | repair(Unit, Hour)
   | go
 
@@ -361,11 +374,30 @@ fn audit(log: [Entry], order: [Place]) {
   }
 }
 
+// Runs the hour again with no throttle, and works out from that what the throttle should have done.
+fn audit_throttle(entry: Entry, luck: Luck) {
+  report = entry.report
+  var island = copy entry.before
+  free = island.run_hour(report.hour, report.sky, luck, Orders { ..entry.orders, throttle: :off })
+  expect report.fuel[2] <= free.fuel[2]
+  expect Report { ..report, flow: free.flow, fuel: free.fuel } == free
+  expect report.flow.outputs[..2] == free.flow.outputs[..2]
+
+  :at(throttle) = entry.orders.throttle else return
+  for_the_town = free.flow.used - free.flow.wind - free.flow.outputs[0] - free.flow.outputs[1]
+  var diesel = min(free.flow.outputs[2], throttle)
+  while for_the_town - diesel > min(entry.before.charge, 600) { diesel += 1 }
+  expect report.flow.outputs[2] == diesel and report.flow.drawn == max(for_the_town - diesel, 0)
+}
+
 fn play_audited(edit season: Season, hours: Size) {
   for _ in 0..hours {
     if season.day() == days { return }
+    var dice = copy season.dice, luck = failures.good_luck
+    for edit roll in luck { roll = dice.below(failures.roll_count) }
     season.play_hour()
     audit(season.log, season.plan.cut_order.places)
+    audit_throttle(season.log[season.log.size - 1], luck)
   }
 }
 
@@ -379,11 +411,20 @@ test "every hour of any season keeps the rules" (seed: Int, moves: List<Move>) {
       }
       :charge(hour, is_on) => season.plan.is_charging[hour] = is_on
       :cut_first(place) => season.plan.cut_order = season.plan.cut_order.with_first(place)
+      :throttle(throttle) => season.plan.throttle = throttle
       :repair(unit, hour) => season.plan.repairs[Int(unit)] = hour
       :go => play_audited(edit season, 17)
     }
   }
 
+  play_audited(edit season, days * 24)
+}
+
+test "a season that leans on a throttled diesel keeps the rules" {
+  var season = Season(each(0..5))
+  season.plan.is_lit[2] = all_day
+  season.plan.is_charging = each(no_hours, all_day)
+  season.plan.throttle = :at(each(100, 250))
   play_audited(edit season, days * 24)
 }
 
