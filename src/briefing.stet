@@ -5,7 +5,7 @@ import ./commands { timetable_text }
 import ./crew
 import ./cuts { CutOrder }
 import ./failures
-import ./grid
+import ./grid { Throttle }
 import ./journal
 import ./machines { Machine, Unit }
 import ./plan { Booking, Changes, Timetable }
@@ -47,7 +47,7 @@ fn repair_cell(game: Season, machine: Machine) -> Text {
   "{job.hours} h, {job.parts.with_commas()}{booking}"
 }
 
-// These three word an order for tomorrow in the way that it's typed.
+// These four word an order for tomorrow in the way that it's typed.
 pub fn firing_from_midnight(unit: Unit, timetable: Timetable) -> Text {
   "From midnight: fire {unit.name} {timetable_text(timetable)}"
 }
@@ -60,6 +60,11 @@ pub fn cuts_from_midnight(order: CutOrder) -> Text {
   "From midnight: cut {order.places.map(place => place.name).join(" ")}"
 }
 
+pub fn throttle_from_midnight(throttle: Throttle) -> Text {
+  setting = if throttle is :at(output) { "{output}" } else { "off" }
+  "From midnight: throttle {setting}"
+}
+
 fn orders_for_tomorrow(changes: Changes) -> Text {
   var text = ""
   for unit in Unit.all {
@@ -70,6 +75,7 @@ fn orders_for_tomorrow(changes: Changes) -> Text {
 
   if changes.is_charging is some(timetable) { text.add("{charging_from_midnight(timetable)}\n") }
   if changes.cut_order is some(order) { text.add("{cuts_from_midnight(order)}\n") }
+  if changes.throttle is some(throttle) { text.add("{throttle_from_midnight(throttle)}\n") }
   text
 }
 
@@ -86,9 +92,10 @@ fn station(game: Season) -> Text {
     ])
   }
 
+  throttle = if game.plan.throttle is :at(output) { ", diesel throttle {output}" } else { "" }
   unicode.format_table(rows, [:left, :left, :right, :right])
     + "Battery  {game.island.charge} of {grid.battery_capacity} kWh, "
-    + "charge {timetable_text(game.plan.is_charging)}\n"
+    + "charge {timetable_text(game.plan.is_charging)}{throttle}\n"
     + orders_for_tomorrow(game.plan.tomorrow)
 }
 

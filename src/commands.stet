@@ -1,4 +1,5 @@
 // Reads what the player types.
+import ./grid { DieselOutput, Throttle }
 import ./machines { Unit }
 import ./plan { Timetable, all_day, no_hours }
 import ./town { Hour, Place }
@@ -10,6 +11,7 @@ pub type Order =
   | repair(Unit, Hour?)  // With no hour, it's as soon as possible.
   | cancel_repair(Unit)
   | cut(List<Place>)
+  | throttle(Throttle)
 
 pub type Command =
   | today(Order)
@@ -31,6 +33,7 @@ pub table Mistake | message: Str {
   repeated_place  | "Name each place only once."
   bad_hours       | "Give hours such as '6-22', '5-9 16-22', '22-4', 'all' or 'off'."
   bad_repair      | "Give the repair a starting hour from 0 to 23, or 'off' to cancel it."
+  bad_throttle    | "Give the throttle in kW, from 100 to 600, or 'off'."
   bad_day         | "Give the day as a number, as in 'log 1'."
 }
 
@@ -86,6 +89,13 @@ fn parse_repair(unit: Unit, words: [Str]) -> Order {
   }
 }
 
+fn parse_throttle(words: [Str]) -> Throttle {
+  [word] = words else fail Mistake.bad_throttle
+  if word == "off" { return :off }
+  number = word.parse_digits(10) else fail Mistake.bad_throttle
+  :at(DieselOutput.of(number) else fail Mistake.bad_throttle)
+}
+
 fn parse_order(words: [Str]) -> Order {
   match words {
     ["fire", unit, ..] => :fire(parse_unit(unit), parse_timetable(words[2..]))
@@ -93,6 +103,7 @@ fn parse_order(words: [Str]) -> Order {
     ["fire"] | ["repair"] => fail Mistake.unknown_unit
     ["charge", ..] => :charge(parse_timetable(words[1..]))
     ["cut", ..] => :cut(parse_places(words[1..]))
+    ["throttle", ..] => :throttle(parse_throttle(words[1..]))
     else => fail Mistake.unknown_command
   }
 }

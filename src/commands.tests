@@ -20,6 +20,26 @@ test "names can be short, and in either case" {
   expect parse("repair d off") == :today(:cancel_repair(:diesel))
 }
 
+test "a throttle is a number from 100 to 600, or off" {
+  output = each(100, 101, 599, 600)
+  expect parse("throttle {output}") == :today(:throttle(:at(output)))
+  expect parse("throttle 0200") == :today(:throttle(:at(200)))
+  expect parse(" Throttle OFF ") == :today(:throttle(:off))
+  expect parse("tomorrow throttle {output}") == :tomorrow(:throttle(:at(output)))
+  expect parse("tomorrow throttle off") == :tomorrow(:throttle(:off))
+}
+
+test "anything else after 'throttle' is refused" {
+  day = each("", "tomorrow ")
+  for rest in ["", "99", "601", "0", "200 300", "diesel 200", "150.5", "all", "+200", "-200"] {
+    expect parse("{day}throttle {rest}") fails :bad_throttle
+  }
+
+  for rest in ["200kw", "200 kw", "off 200", "2_00", "1,200", "2e2", "18446744073709551816"] {
+    expect parse("{day}throttle {rest}") fails :bad_throttle
+  }
+}
+
 test "any order can be given for tomorrow" {
   line = each("fire b 0-9", "charge off", "cut f m", "repair a", "repair a 2", "repair a off")
   :today(order) = parse(line) else panic("it isn't an order")

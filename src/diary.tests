@@ -1,5 +1,6 @@
 // A plain model of the player's orders, which keeps a page for each day of the season and counts
 // bookings in hours from its start. Whole seasons are typed into the game, and checked against it.
+import ./grid { Throttle }
 import ./machines { Unit }
 import ./season { Entry, Season }
 import ./session
@@ -21,12 +22,19 @@ table Start    | typed: Str | hour: Int? {
   last         | "23"       | 23
 }
 
+table Setting | typed: Str | throttle: Throttle {
+  open        | "off"      | :off
+  low         | "100"      | :at(100)
+  high        | "400"      | :at(400)
+}
+
 type Day = today | tomorrow
 
 type Step =
   | fire(Day, Unit, Hours)
   | charge(Day, Hours)
   | cut(Day, Place)
+  | throttle(Day, Setting)
   | repair(Day, Unit, Start)
   | cancel(Day, Unit)
   | off
@@ -41,6 +49,7 @@ fn typed(step: Step) -> Text {
     :fire(day, unit, hours) => "{prefix(day)}fire {unit.name} {hours.typed}"
     :charge(day, hours) => "{prefix(day)}charge {hours.typed}"
     :cut(day, place) => "{prefix(day)}cut {place.name}"
+    :throttle(day, setting) => "{prefix(day)}throttle {setting.typed}"
     :repair(day, unit, start) => "{prefix(day)}repair {unit.name} {start.typed}"
     :cancel(day, unit) => "{prefix(day)}repair {unit.name} off"
     :off => "tomorrow off"
@@ -50,7 +59,7 @@ fn typed(step: Step) -> Text {
 
 // The orders that were given for one day. The hours are Agnes's, Bertha's, the diesel's and the
 // battery's.
-type Page { hours: [Hours?; 4] = [none; 4], cuts: List<Place>? = none }
+type Page { hours: [Hours?; 4] = [none; 4], cuts: List<Place>? = none, throttle: Throttle? = none }
 
 type Diary {
   pages: List<Page> = List.filled(14, Page {}),
@@ -71,6 +80,10 @@ fn Diary.cuts(self, day: Int) -> List<Place> {
     else [:market, :farms, :harbor, :terraces, :clinic]
 }
 
+fn Diary.throttle(self, day: Int) -> Throttle {
+  @pages[..day + 1].filter_map(page => page.throttle).last() else :off
+}
+
 fn Diary.note(edit self, step: Step) {
   today = @now / 24
   midnight = (today + 1) * 24
@@ -80,6 +93,7 @@ fn Diary.note(edit self, step: Step) {
     :fire(_, unit, hours) => @pages[day].hours[Int(unit)] = hours
     :charge(_, hours) => @pages[day].hours[3] = hours
     :cut(_, place) => @pages[day].cuts = [place] + @cuts(day).filter(other => other != place)
+    :throttle(_, setting) => @pages[day].throttle = setting.throttle
     :repair(_, unit, start) => {
       from = if start.hour is some(hour) { day * 24 + hour } else { max(day * 24, @now) }
       if from < @now or (@last_job == unit and @now < @crew_free_at) { return }
@@ -105,6 +119,7 @@ fn Diary.check_hour(edit self, entry: Entry) {
   for part in 0..3 { expect entry.orders.is_lit[part] == @is_on(part, day, hour) }
   expect entry.orders.is_charging == @is_on(3, day, hour)
   expect entry.orders.cut_order.places[..] == @cuts(day)[..]
+  expect entry.orders.throttle == @throttle(day)
 
   if @now >= @crew_free_at {
     @last_job = Unit.all

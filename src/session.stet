@@ -35,6 +35,7 @@ spec fn is_carried_out(order: Order, game: Season, after: Plan) -> Bool {
   match order {
     :fire(unit, timetable) => wanted.is_lit[Int(unit)] = timetable
     :charge(timetable) => wanted.is_charging = timetable
+    :throttle(throttle) => wanted.throttle = throttle
     :repair(unit, hour) => {
       from = hour else game.hour()
       if from >= game.hour() and not game.is_in_repair(unit) { wanted.repairs[Int(unit)] = from }
@@ -57,6 +58,7 @@ spec fn is_noted_for_tomorrow(order: Order, game: Season, after: Plan) -> Bool {
   match order {
     :fire(unit, timetable) => wanted.tomorrow.is_lit[Int(unit)] = timetable
     :charge(timetable) => wanted.tomorrow.is_charging = timetable
+    :throttle(throttle) => wanted.tomorrow.throttle = throttle
     :repair(unit, hour) => if not game.is_in_repair(unit) and not wanted.is_due(Int(unit), 23) {
       wanted.repairs[Int(unit)] = 24 + (hour else 0)
     }
@@ -151,6 +153,11 @@ fn order_today(edit game: Season, order: Order) -> Text {
       titles = game.plan.cut_order.places.map(place => place.title).join(", ")
       with_outlook(game, "Cut order: {titles}.")
     }
+    :throttle(throttle) => {
+      game.plan.throttle = throttle
+      setting = if throttle is :at(output) { "{output} kW" } else { "off" }
+      with_outlook(game, "Diesel throttle: {setting}.")
+    }
   }
 }
 
@@ -173,6 +180,10 @@ fn order_tomorrow(edit game: Season, order: Order) -> Text {
       cut_order = game.plan.cut_order_tomorrow().led_by(places)
       game.plan.tomorrow.cut_order = cut_order
       with_outlook(game, briefing.cuts_from_midnight(cut_order))
+    }
+    :throttle(throttle) => {
+      game.plan.tomorrow.throttle = throttle
+      with_outlook(game, briefing.throttle_from_midnight(throttle))
     }
   }
 }

@@ -59,6 +59,7 @@ test "day 13 looks ahead to day 14, which has no tomorrow" {
   plan = copy game.plan
   rest = each("plan", "off", "fire b off", "charge off", "cut f", "repair b 3", "repair b off")
   expect say(edit game, "tomorrow {rest}") == "The ship comes at midnight." and game.plan == plan
+  expect say(edit game, "tomorrow throttle 200") == "The ship comes at midnight."
   expect say(edit game, "tomorrow repair b 24").starts_with("Give the repair a starting hour")
 
   // That's the answer even if the last day would be lost.
