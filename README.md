@@ -12,10 +12,14 @@ Each morning shows the station, the town and an imperfect forecast. Change the p
 
     fire bertha 2-22      light her at 02:00, so that she's warm by 05:00
     charge 0-5            work the boilers harder at night, to fill the battery
+    throttle 200          keep the diesel to 200 kW, and lean on the battery for the rest
     repair diesel 10      send the crew at 10:00
     cut farms market      if supply falls short, cut these first
     plan                  preview the day by the forecast
     go                    run it, and read the hourly log
+
+The diesel only goes over its throttle when the battery can't make up the rest.
+`throttle off` lifts the throttle.
 
 Repairs and warm-ups run past midnight, so the outlook after each order covers tomorrow too. Put
 `tomorrow` before an order to plan for it. Tomorrow follows today in all that you leave alone.

@@ -22,10 +22,11 @@ pub fn welcome(seed: Int) -> Text {
 pub const help = """
   fire MACHINE HOURS   Keep agnes, bertha or diesel lit. Allow for warming up!
   charge HOURS         Work the running machines harder, to fill the battery.
+  throttle KW          Use the battery past KW of diesel (100 to 600, or 'off').
   repair MACHINE HOUR  Book the crew. With no hour it's now, and 'off' cancels.
   cut PLACE...         Put these places first in the order for emergency cuts.
   plan                 Preview the rest of today, hour by hour, by the forecast.
-  tomorrow ORDER       Give a fire, charge, repair or cut order for tomorrow.
+  tomorrow ORDER       Order fire, charge, throttle, repair or cut for tomorrow.
   tomorrow plan        Preview tomorrow, from where today's preview ends.
   tomorrow off         Drop all of tomorrow's orders and bookings.
   go                   Run until midnight, or until something breaks down.
@@ -80,6 +81,8 @@ pub fn rules() -> Text {
   """
     {machine_table()}
     The wind is used first, then Agnes, Bertha and the diesel, and the battery last.
+    A throttle holds the diesel back, even when charging, and the battery makes up
+    the rest. If the battery can't, the diesel goes over rather than cut anyone.
     A machine that goes out warms up from the start. Starting and running wear it,
     and worn machines break down. An overhaul is far cheaper than a breakdown.
     Whatever part of a breakdown the battery can't cushion may trip the others.

@@ -6,6 +6,8 @@ test "the rules give each machine's ratings, each place's needs and the prices" 
     Diesel   1 h      100-600   600 kW/h  20 L oil/h     28 L more
 
     The wind is used first, then Agnes, Bertha and the diesel, and the battery last.
+    A throttle holds the diesel back, even when charging, and the battery makes up
+    the rest. If the battery can't, the diesel goes over rather than cut anyone.
     A machine that goes out warms up from the start. Starting and running wear it,
     and worn machines break down. An overhaul is far cheaper than a breakdown.
     Whatever part of a breakdown the battery can't cushion may trip the others.
@@ -34,3 +36,5 @@ test "the help explains planning tomorrow, and fits a terminal" {
   expect help.contains(each("tomorrow ORDER", "tomorrow plan", "tomorrow off", "at midnight"))
   expect help.lines().all(line => line.char_count() <= 80)
 }
+
+expect help.contains("throttle KW")
