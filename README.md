@@ -51,7 +51,13 @@ island that the last one left. These hold for all of them, whatever the plan and
   repair itself. It trips just when the power that the others lost is more than it can take, after
   a cushion of no more than the battery holds. Every trip goes back to a breakdown in that hour.
 - The battery keeps to its rate, and is only drawn on when the running machines are giving their
-  all. They work harder to fill it in your charging hours, and in no others.
+  all, or for the diesel, at least its throttle. They work harder to fill it in your charging hours,
+  and in no others.
+- The diesel only goes over its throttle while the battery gives all it can, and by no more than the
+  lit neighborhoods need. Below the throttle, it makes what it would with none.
+- The throttle never makes the diesel burn more oil than the same hour, from the same island, would
+  have without it. Nor does it change that hour's boilers, cuts or `spare`. It does leave less in
+  the battery, which can cost oil or cuts in later hours.
 - Bertha makes no more than she must while Agnes could take the load, and nor does the diesel while
   either of them could.
 - Running wears a machine, and standing cold doesn't. Only a finished repair takes the wear away.
@@ -61,9 +67,10 @@ island that the last one left. These hold for all of them, whatever the plan and
   does.
 
 And of the game as a whole:
-- `fire`, `charge`, `repair` and `cut` each make their own change to the plan, and no other. The
-  places that a `cut` doesn't name stay in the order that they had.
-- Every hour that `go` plays follows the plan's firing hours, charging hours and order of cuts.
+- `fire`, `charge`, `throttle`, `repair` and `cut` each make their own change to the plan, and no
+  other. The places that a `cut` doesn't name stay in the order that they had.
+- Every hour that `go` plays follows the plan's firing hours, charging hours, throttle and order of
+  cuts.
 - A free crew takes the earliest booking that's due. No booking is lost, or carried out twice.
 - Your cash equals what you began with, plus the sales and less the costs recorded for each hour.
   Those are the prices of the power used, the fuel burned, the parts and the wages.
@@ -96,7 +103,7 @@ And of planning tomorrow:
 
 ## What's only tested
 Reading commands, all that's printed, that the previews are right, the numbers and formulas above,
-and the weather. So are the amounts of fuel, wear, patience and extra hunger, the order of bookings
+and the weather. So are the amounts of coal, wear, patience and extra hunger, the order of bookings
 for the same hour, that a seed repeats, and that the game doesn't crash. Generated seasons are
 audited hour by hour from their logs, and against a diary of the orders given for each day. One
 season's energy and cash are audited from what the built game prints. Scripted keepers show that

@@ -85,6 +85,26 @@ spec fn is_cheapest_first(bands: [Band; unit_count], outputs: [Size; unit_count]
   }
 }
 
+// What a machine makes with no throttle: what's wanted, less the most of the cheaper machines and
+// the least of the dearer ones, as far as its own band allows.
+spec fn share(supply: Supply, load: Int, is_charging: Bool, at: Int) -> Int {
+  require 0 <= at < unit_count
+
+  room = min(battery_rate, battery_capacity - supply.charge)
+  wanted = load - supply.wind + (if is_charging { room } else { 0 })
+  others = range_list(0, unit_count).sum(other => {
+    if other == at {
+      0
+    } else if other < at {
+      supply.bands[other].high
+    } else {
+      supply.bands[other].low
+    }
+  })
+
+  max(supply.bands[at].low, min(wanted - others, supply.bands[at].high))
+}
+
 // Returns outputs that come as near to a total of `wanted` as the bands allow.
 fn load_machines(bands: [Band; unit_count], wanted: Int) -> [Size; unit_count] {
   claim every at in 0..unit_count { bands[at].low <= result[at] <= bands[at].high }
@@ -140,6 +160,13 @@ pub fn dispatch(supply: Supply, load: Size, is_charging: Bool, throttle: Throttl
 
   claim result.outputs[Int(Unit.diesel)] == supply.bands[Int(Unit.diesel)].low
     or keeps_to_throttle(supply.charge, throttle, result)
+
+  // The throttle never changes a boiler's output, and only ever lowers the diesel's.
+  claim every at in 0..unit_count {
+    output = result.outputs[at]
+    unthrottled = share(supply, load, is_charging, at)
+    output == unthrottled or (output < unthrottled and is_throttled(at, output, throttle))
+  }
 
   room = min(battery_rate, battery_capacity - supply.charge)
   wanted = if is_charging { load + room } else { load }

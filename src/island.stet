@@ -84,6 +84,7 @@ fn work_machines(
   edit machines: [Machine; unit_count],
   outputs: [Size; unit_count],
 ) -> [Size; unit_count] {
+  proved require machines[Int(Unit.diesel)].unit == :diesel
   proved require every at in 0..unit_count {
     machines[at].band().low <= outputs[at] <= machines[at].band().high
   }
@@ -99,6 +100,8 @@ fn work_machines(
     (result[at] > 0) == before.is_lit
       and (not before.is_lit or machines[at].warmth == min(before.warmth + 1, before.unit.warm_up))
   }
+
+  claim rules.burns_oil_by_output(outputs, result)
 
   var fuel: [Size; unit_count] = [0; unit_count]
   for at in 0..unit_count { fuel[at] = machines[at].work(outputs[at]) }
@@ -122,6 +125,8 @@ pub fn Island.run_hour(edit self, hour: Hour, sky: Sky, luck: Luck, orders: Orde
   claim rules.holds_no_machine_back(old self, orders, result, self)
   claim rules.uses_the_battery_well(old self, orders, result.flow)
   claim rules.burns_the_cheapest_fuel(old self, result.flow)
+  claim rules.throttles_only_the_diesel(old self, orders, result.flow)
+  claim rules.burns_oil_by_output(result.flow.outputs, result.fuel)
   claim rules.wears_until_repaired(old self, result, self)
   claim rules.makes_up_for_blackouts(old self, result, self)
 
@@ -179,6 +184,7 @@ pub fn Island.run_hour(edit self, hour: Hour, sky: Sky, luck: Luck, orders: Orde
   flow = grid.dispatch(supply, served.load, orders.is_charging, orders.throttle)
   prove rules.uses_the_battery_well(old self, orders, flow)
   prove rules.burns_the_cheapest_fuel(old self, flow)
+  prove rules.throttles_only_the_diesel(old self, orders, flow)
 
   @charge += flow.stored - flow.drawn
   fuel = work_machines(edit @machines, flow.outputs)
@@ -202,4 +208,35 @@ pub fn Island.run_hour(edit self, hour: Hour, sky: Sky, luck: Luck, orders: Orde
     failures: failed,
     shift: @shift,
   }
+}
+
+// Nothing calls this but the prover. Beside the same hour with no throttle, the diesel burns no
+// more oil, and the wind, the boilers, the cuts and the power to spare are all the same.
+pub fn throttle_does_no_harm(
+  island: Island,
+  hour: Hour,
+  sky: Sky,
+  luck: Luck,
+  orders: Orders,
+) -> Bool {
+  claim result
+
+  var with_throttle = copy island, without = copy island
+  held = with_throttle.run_hour(hour, sky, luck, orders)
+  free = without.run_hour(hour, sky, luck, Orders { ..orders, throttle: :off })
+  prove held.shift == free.shift and held.failures == free.failures by { unfold Island.run_hour }
+  prove held.limit == free.limit and held.demands == free.demands by { unfold Island.run_hour }
+  prove held.is_dark == free.is_dark by { unfold Island.run_hour }
+  prove held.flow.used == free.flow.used and held.flow.wind == free.flow.wind
+  prove every at in 0..unit_count {
+    (held.flow.outputs[at] > 0) == (free.flow.outputs[at] > 0)
+      and (held.fuel[at] > 0) == (free.fuel[at] > 0)
+  }
+
+  held.fuel[Int(Unit.diesel)] <= free.fuel[Int(Unit.diesel)]
+    and held.flow.wind == free.flow.wind
+    and held.flow.outputs[Int(Unit.agnes)] == free.flow.outputs[Int(Unit.agnes)]
+    and held.flow.outputs[Int(Unit.bertha)] == free.flow.outputs[Int(Unit.bertha)]
+    and held.is_dark == free.is_dark
+    and held.spare() == free.spare()
 }

@@ -6,7 +6,7 @@ import ./cuts
 import ./failures { Failure }
 import ./grid { Flow }
 import ./island { Island, Orders, Report }
-import ./machines { Machine, unit_count }
+import ./machines { Machine, Unit, unit_count }
 import ./town { place_count }
 
 pub spec fn are_kept(before: Island, orders: Orders, report: Report, after: Island) -> Bool {
@@ -17,6 +17,8 @@ pub spec fn are_kept(before: Island, orders: Orders, report: Report, after: Isla
     and holds_no_machine_back(before, orders, report, after)
     and uses_the_battery_well(before, orders, report.flow)
     and burns_the_cheapest_fuel(before, report.flow)
+    and throttles_only_the_diesel(before, orders, report.flow)
+    and burns_oil_by_output(report.flow.outputs, report.fuel)
     and wears_until_repaired(before, report, after)
     and makes_up_for_blackouts(before, report, after)
 }
@@ -82,6 +84,14 @@ pub spec fn burns_the_cheapest_fuel(before: Island, flow: Flow) -> Bool {
       flow.outputs[cheaper] == utmost(before.machines[cheaper], flow.outputs[cheaper])
     }
   }
+}
+
+// While it's lit, the diesel burns what its rating says for what it makes.
+pub spec fn burns_oil_by_output(outputs: [Size; unit_count], fuel: [Size; unit_count]) -> Bool {
+  diesel = Unit.diesel
+  oil = fuel[Int(diesel)]
+  output = outputs[Int(diesel)]
+  oil == 0 or oil == diesel.idle_burn + (output * diesel.burn).ceil_div(100)
 }
 
 // Only a finished repair takes a machine's wear away, and it takes all of it.
@@ -197,5 +207,40 @@ pub spec fn trips_by_the_jolt(
         and is_in_service(machine, orders, shift)
         and not failures.has_broken_down(failed, machine.unit)
         and lost - power_lost(machine, failed) - cushion > failures.tolerance(machine))
+  }
+}
+
+// What a machine that ran would make with no throttle: what's wanted, less the most of the cheaper
+// machines and the least of the dearer ones, as far as its own limits allow.
+spec fn unthrottled_output(before: Island, is_charging: Bool, flow: Flow, at: Int) -> Int {
+  require 0 <= at < unit_count
+
+  if flow.outputs[at] == 0 { return 0 }
+  room = min(grid.battery_rate, grid.battery_capacity - before.charge)
+  wanted = flow.used - flow.wind + (if is_charging { room } else { 0 })
+  others = range_list(0, unit_count).sum(other => {
+    machine = before.machines[other]
+    if other == at or flow.outputs[other] == 0 {
+      0
+    } else if other < at {
+      utmost(machine, flow.outputs[other])
+    } else {
+      lowest(machine)
+    }
+  })
+
+  max(
+    lowest(before.machines[at]),
+    min(wanted - others, utmost(before.machines[at], flow.outputs[at])),
+  )
+}
+
+// The throttle never changes a boiler's output, and only ever lowers the diesel's.
+pub spec fn throttles_only_the_diesel(before: Island, orders: Orders, flow: Flow) -> Bool {
+  every at in 0..unit_count {
+    output = flow.outputs[at]
+    unthrottled = unthrottled_output(before, orders.is_charging, flow, at)
+    output == unthrottled
+      or (output < unthrottled and grid.is_throttled(at, output, orders.throttle))
   }
 }
