@@ -227,11 +227,6 @@ pub fn throttle_does_no_harm(
   prove held.shift == free.shift and held.failures == free.failures by { unfold Island.run_hour }
   prove held.limit == free.limit and held.demands == free.demands by { unfold Island.run_hour }
   prove held.is_dark == free.is_dark by { unfold Island.run_hour }
-  prove held.flow.used == free.flow.used and held.flow.wind == free.flow.wind
-  prove every at in 0..unit_count {
-    (held.flow.outputs[at] > 0) == (free.flow.outputs[at] > 0)
-      and (held.fuel[at] > 0) == (free.fuel[at] > 0)
-  }
 
   held.fuel[Int(Unit.diesel)] <= free.fuel[Int(Unit.diesel)]
     and held.flow.wind == free.flow.wind
