@@ -15,6 +15,9 @@ printf '%s\n' 'fire bertha all' 'charge all' go go go \
 grep -q '^YOU WIN' out
 grep -q '^Cuts in 0 of 336 hours' out
 
+# That season has no throttle, so every hour is as the game printed it before there was one.
+test "$(grep '^[0-2][0-9] ' out | cksum)" = '3001746098 26880'
+
 # Each day's printed energy adds up.
 grep '^Energy' out | tr -d , | awk '$2 != $6 + $9 + $12 { bad = 1 } END { exit bad || NR != 14 }'
 
@@ -33,3 +36,7 @@ tr -d , < out | awk '
 { head -c 10000000 /dev/zero | tr '\0' x; printf '\nquit\n'; } | "$PROGRAM" > out
 grep -q "^I don't follow" out
 grep -q '^You hang up the keys' out
+
+# So is a very long throttle.
+{ printf 'throttle '; head -c 10000000 /dev/zero | tr '\0' 2; echo; } | "$PROGRAM" > out
+grep -q '^Give the throttle in kW' out
