@@ -43,32 +43,35 @@ island that the last one left. These hold for all of them, whatever the plan and
 - The energy from the wind, the generators and the battery equals what the lit neighborhoods use,
   plus what's stored and lost. The battery's charge changes by just what's stored and drawn.
 - A generator makes nothing until it's warm, and it only warms by burning fuel, an hour at a time.
-  While it runs, it stays within its least and most output and its hourly change.
+  While it runs, it stays within its least and most output and its hourly change. Once warm, it can
+  go straight to its least output, and it can always stop at once.
 - Nobody is cut unless everyone earlier in the order is cut too. The last place that was cut
   couldn't have been served along with the rest, by all that the wind, the battery and the running
   machines could give.
 - A machine that you fire warms up on time and then runs, unless it's broken, trips or is under
-  repair itself. It trips just when the power that the others lost is more than it can take, after
-  a cushion of no more than the battery holds. Every trip goes back to a breakdown in that hour.
-- The battery keeps to its rate, and is only drawn on when the running machines are giving their
-  all, or for the diesel, at least its throttle. They work harder to fill it in your charging hours,
-  and in no others.
+  repair itself.
+- A running machine trips just when the jolt is more than it can take. The jolt is the power that
+  the others lost, less what the battery can give. Every trip goes back to a breakdown in that hour.
+- The battery keeps to its rate. It's only drawn on when each running machine is giving its all, or
+  has reached its throttle. The machines work harder to fill it in your charging hours, and in no
+  others.
 - The diesel only goes over its throttle while the battery gives all it can, and by no more than the
   lit neighborhoods need. Below the throttle, it makes what it would with none.
-- The throttle never makes the diesel burn more oil than the same hour, from the same island, would
-  have without it. Nor does it change that hour's boilers, cuts or `spare`. It does leave less in
-  the battery, which can cost oil or cuts in later hours.
+- In any one hour, the diesel burns no more oil than if you'd lifted the throttle just before that
+  hour. The boilers, the cuts and `spare` are the same either way. This doesn't hold against a
+  season that never had a throttle: running the battery down can cost oil or cause cuts later.
 - Bertha makes no more than she must while Agnes could take the load, and nor does the diesel while
   either of them could.
 - Running wears a machine, and standing cold doesn't. Only a finished repair takes the wear away.
 - The crew finishes one job before it starts another, and a job's parts are paid for once.
-- Each dark hour puts a neighborhood an hour behind, and it asks for more than usual while it's
-  behind, and for more again after each blackout. A dark hour costs it patience, and a lit one never
+- A neighborhood needs a lit hour to catch up for each dark one. Until then it asks for more than
+  usual, and each blackout makes it hungrier. A dark hour costs it patience, and a lit one never
   does.
 
 And of the game as a whole:
 - `fire`, `charge`, `throttle`, `repair` and `cut` each make their own change to the plan, and no
-  other. The places that a `cut` doesn't name stay in the order that they had.
+  other. The places that a `cut` doesn't name stay in the order that they had. `repair` is refused
+  for an hour that has passed, or a machine that's under repair.
 - Every hour that `go` plays follows the plan's firing hours, charging hours, throttle and order of
   cuts.
 - A free crew takes the earliest booking that's due. No booking is lost, or carried out twice.
@@ -82,23 +85,28 @@ And of the game as a whole:
   isn't understood change nothing at all.
 
 And of planning tomorrow:
-- An order for tomorrow makes its own change to tomorrow's plan, and no other. It's ignored on
+- An order for tomorrow makes its own change to tomorrow's plan, and no other. It's refused on
   day 14, and so is a booking for a machine that's under repair or waiting for the crew today.
 - No `tomorrow` command changes the station's orders for any hour of today, or the weather, the dice
   or the cash.
-- An order for tomorrow is kept through plain orders and pauses, until you replace or drop it. At
-  midnight it takes the place of its own part of the plan, and the other parts stay as they were.
+- An order for tomorrow is kept through today's orders and breakdowns, until you replace or drop it.
+  At midnight it takes the place of its own part of the plan, and the other parts stay as they were.
+- A machine has only one booking, so a `repair` for today replaces or cancels its booking for
+  tomorrow.
 - The crew isn't sent before a booking's day and hour, and today's leftovers go ahead of tomorrow's
   bookings.
-- The hours in both previews are the same whatever the real weather and the dice. That they come
-  true when the forecast is right and nothing breaks is only tested.
+- The previews are worked out from the forecast, and never from the real weather or the dice. Making
+  the forecast is only tested. So is whether the previews come true when it's right and nothing
+  breaks.
 
 ### Where the proofs stop
 - They begin at a command that has been read, and end at the log's entries, before printing.
 - They say nothing about a call that crashes.
-- They take the game's numbers as given: the machines' ratings, the prices, the opening island, and
-  the formulas for the wind's power, a place's usual demand, the odds of a breakdown and the jolt
-  that a machine can take.
+- They take the game's numbers as given: the ratings of the machines and the battery, the repair
+  times, the prices and the opening island. They do the same with the formulas for the wind's power,
+  a place's demand and hunger, the odds of a breakdown and the jolt that a machine can take.
+- When `repair` or `tomorrow repair` is refused because the machine is under repair, they take the
+  game's word for that. Telling whether it really is under repair is only tested.
 - A machine is proved to break down only on a bad roll while it runs. The dice are only tested.
 
 ## What's only tested
