@@ -1,14 +1,5 @@
 // The diesel's throttle, as a player meets it: lines are typed, and the replies are read.
-import ./season { Season }
-import ./session
-
-fn say(edit game: Season, line: Str) -> Text { session.respond(edit game, line).text }
-
-fn after(seed: Int, lines: [Str]) -> Season {
-  var game = Season(seed)
-  for line in lines { _ = say(edit game, line) }
-  game
-}
+import ./player { after, say }
 
 test "the throttle saves oil in the outlook and the preview, until it's turned off" {
   var game = after(10, ["fire diesel 15-22", "charge all"])

@@ -1,14 +1,6 @@
 // Planning tomorrow, as a player meets it: lines are typed, and the replies are read.
+import ./player { after, say }
 import ./season { Season }
-import ./session
-
-fn say(edit game: Season, line: Str) -> Text { session.respond(edit game, line).text }
-
-fn after(seed: Int, lines: [Str]) -> Season {
-  var game = Season(seed)
-  for line in lines { _ = say(edit game, line) }
-  game
-}
 
 // The season that test/run.sh wins, on the morning of day 13.
 fn day_13() -> Season {
