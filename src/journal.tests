@@ -2,6 +2,7 @@ import ./books { Books }
 import ./cuts { CutOrder }
 import ./failures { Luck, good_luck }
 import ./island { Island, Orders }
+import ./player
 
 const calm = Sky { wind_speed: 0, temperature: 4 }
 const breezy = Sky { wind_speed: 150, temperature: 4 }
@@ -82,6 +83,16 @@ test "an outage is blamed on just what held the supply down" {
   // She can't reach her 1,200 kW in an hour from 970, but she can from 1,070.
   expect shortage_causes(bad_night()[3], calm).has("Agnes is still building up steam")
   expect not shortage_causes(bad_night()[4], calm).has("Agnes is still building up steam")
+}
+
+test "a boiler that idles or is turned down isn't building up steam" {
+  game = player.after(25, ["fire bertha 2-22", "go", "go"])
+  seven = game.entries(1)[7]
+  for at in 0..2 {
+    expect 0 < seven.report.flow.outputs[at] <= seven.before.machines[at].output
+  }
+
+  expect not shortage_causes(seven, calm).any(cause => cause.contains("building up steam"))
 }
 
 // The first hour of a station whose fires are all out.
