@@ -3,6 +3,7 @@ import ./cuts { CutOrder }
 import ./failures { Luck, good_luck }
 import ./island { Island, Orders }
 import ./player
+import ./town { Hour }
 
 const calm = Sky { wind_speed: 0, temperature: 4 }
 const breezy = Sky { wind_speed: 150, temperature: 4 }
@@ -140,4 +141,45 @@ test "the log says when a repair begins and when it ends" {
   ])
   expect event_notes(entries[0]) == ["The crew starts on Diesel. Parts cost 2,000."]
   expect event_notes(entries[1]) == ["Diesel is as good as new, and cold."]
+}
+
+// Each hour's causes, as someone who reads down the log would take them. They stand until there are
+// new ones, or an hour with no cuts.
+fn causes_read(lines: [Text]) -> List<Text> {
+  var notes = List<Text>()
+  for line in lines[1..] {
+    if line.starts_with(" ") { notes[notes.size - 1].add(" {line.trim()}") } else { notes.push("") }
+  }
+
+  var standing = ""
+  notes.map(note => {
+    if not note.contains("CUT") { standing = "" }
+    if note.cut_text("Why: ").1 is some(why) { standing = why }
+    copy standing
+  })
+}
+
+test "the log says that a boiler is building up steam just when she rose, and is below her most" (
+  seed: Int,
+  spans: [(Hour, Hour); 2],
+  first_cut: Place,
+) {
+  var game = player.after(seed, ["cut {first_cut.name}"])
+  for at, (from, until) in spans {
+    _ = player.say(edit game, "fire {["bertha", "diesel"][at]} {from}-{until}")
+  }
+
+  while game.ending() is none { game.play() }
+
+  var previous = [450, 0]
+  for at, why in causes_read(hours(game.log, [calm; 24])) {
+    report = game.log[at].report
+    expect not why.contains("Diesel is still building up steam")
+    for boiler, (title, most) in [("Agnes", 1200), ("Bertha", 750)] {
+      output = report.flow.outputs[boiler]
+      expect why.contains("{title} is still building up steam")
+        == (report.has_cuts() and previous[boiler] < output < most)
+      previous[boiler] = output
+    }
+  }
 }
