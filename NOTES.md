@@ -26,6 +26,7 @@
     twice.
 11. Seasons played without a throttle run exactly as they did before there was one.
 12. In no hour does the throttle make the diesel burn more oil than it would have without it.
+13. The log never says that a boiler is building up steam unless her output rose in that hour.
 
 ## Other rules
 - A breakdown pauses the day. It goes on from the next hour, under whatever today's plan says by
@@ -70,7 +71,8 @@
   but orders for tomorrow are still taken. On day 14 it's left out too, and every well-formed
   `tomorrow` command is refused.
 - An outage's causes name the weather when there's a gale, less wind than forecast, or more heating
-  than the forecast called for.
+  than the forecast called for. They say that a boiler is "still building up steam" just when she
+  makes more than in the hour before, and less than her most. It's never said of the diesel.
 - A place that has caught up regains a point of patience in the hours 11 and 23, if it's lit then.
 - Running out of patience ends the game in that hour. Debt at the last midnight is still a loss.
   Exactly 0 crowns isn't debt. If both run out in the same hour, the verdict names the patience.

@@ -2,7 +2,7 @@
 import ./failures { Failure }
 import ./grid
 import ./island { Report }
-import ./machines { Fuel, Unit }
+import ./machines { Fuel, Machine, Unit }
 import ./season { Entry }
 import ./town { Place }
 import ./weather { Sky }
@@ -109,6 +109,10 @@ fn needs_more_heating(report: Report, forecast: Sky) -> Bool {
   })
 }
 
+fn is_building_up_steam(before: Machine, output: Size) -> Bool {
+  before.unit.is_boiler() and before.output < output < before.unit.most
+}
+
 // Everything that held the supply down or pushed the demand up.
 fn shortage_causes(entry: Entry, forecast: Sky) -> List<Text> {
   var causes = List<Text>()
@@ -121,7 +125,7 @@ fn shortage_causes(entry: Entry, forecast: Sky) -> List<Text> {
   if needs_more_heating(entry.report, forecast) { causes.push("it's colder than forecast") }
   for unit in Unit.all {
     match activity(entry, unit) {
-      :running(_) => if entry.before.machines[Int(unit)].band().high < unit.most {
+      :running(output) => if is_building_up_steam(entry.before.machines[Int(unit)], output) {
         causes.push("{unit.title} is still building up steam")
       }
       :warming => causes.push("{unit.title} is warming up")

@@ -18,6 +18,8 @@ pub table Unit | title: Str | fuel: Fuel | warm_up: Size | least: Size | most: S
 
 pub const unit_count = 3
 
+pub fn Unit.is_boiler(self) -> Bool { @fuel == :coal }
+
 // In tenths of a percent.
 pub const worn_out = 1000
 pub type Wear = Int where 0 <= it <= worn_out
