@@ -122,6 +122,7 @@ pub fn Island.run_hour(edit self, hour: Hour, sky: Sky, luck: Luck, orders: Orde
   claim rules.conserves_energy(old self, result, self)
   claim rules.keeps_machines_within_limits(old self, result, self)
   claim rules.cuts_only_as_needed(old self, orders, result)
+  claim rules.works_to_end_cuts(old self, result.is_dark, result.flow)
   claim rules.holds_no_machine_back(old self, orders, result, self)
   claim rules.uses_the_battery_well(old self, orders, result.flow)
   claim rules.burns_the_cheapest_fuel(old self, result.flow)

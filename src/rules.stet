@@ -14,6 +14,7 @@ pub spec fn are_kept(before: Island, orders: Orders, report: Report, after: Isla
   conserves_energy(before, report, after)
     and keeps_machines_within_limits(before, report, after)
     and cuts_only_as_needed(before, orders, report)
+    and works_to_end_cuts(before, report.is_dark, report.flow)
     and holds_no_machine_back(before, orders, report, after)
     and uses_the_battery_well(before, orders, report.flow)
     and burns_the_cheapest_fuel(before, report.flow)
@@ -53,6 +54,19 @@ pub spec fn cuts_only_as_needed(before: Island, orders: Orders, report: Report) 
   report.limit == possible
     and cuts.follows_order(orders.cut_order, report.is_dark)
     and cuts.stops_in_time(orders.cut_order, report.demands, report.is_dark, report.limit)
+}
+
+// While anyone sits in the dark, no running boiler makes less than she could.
+pub spec fn works_to_end_cuts(before: Island, is_dark: [Bool; place_count], flow: Flow) -> Bool {
+  every at in 0..unit_count {
+    if is_boiler_in_a_cut(at, is_dark) {
+      flow.outputs[at] == utmost(before.machines[at], flow.outputs[at])
+    }
+  }
+}
+
+spec fn is_boiler_in_a_cut(at: Int, is_dark: [Bool; place_count]) -> Bool {
+  at != Int(Unit.diesel) and any place in 0..place_count { is_dark[place] }
 }
 
 // A cut would be just as needless if a machine stood idle, tripped or was taken apart without

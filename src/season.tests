@@ -361,7 +361,9 @@ fn audit(log: [Entry], order: [Place]) {
       (output - previous).abs() <= ramp
     }
 
-    possible += min(most, max(least, previous + ramp))
+    utmost = min(most, max(least, previous + ramp))
+    if at < 2 and report.is_dark.has(true) { expect output == utmost }
+    possible += utmost
   }
 
   var dark = 0
