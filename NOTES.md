@@ -24,13 +24,17 @@
    nor my luck.
 10. No order for tomorrow is lost unless I replace or drop it, and no repair begins early or is done
     twice.
-11. Seasons played without a throttle run exactly as they did before there was one.
+11. Until their first cut, seasons played without a throttle run exactly as they did before there
+    was one.
 12. In no hour does the throttle make the diesel burn more oil than it would have without it.
 13. The log never says that a boiler is building up steam unless her output rose in that hour.
+14. While anyone sits in the dark, no running boiler makes less than she could.
 
 ## Other rules
 - A breakdown pauses the day. It goes on from the next hour, under whatever today's plan says by
   then. The pause doesn't bring tomorrow's orders forward.
+- In an hour of cuts, the boilers make all they can even if the battery is full and the surplus is
+  lost. That changes neither the hour's cuts, nor its `spare`, nor the diesel's output.
 - Nobody is relit out of order, even when a later, larger cut makes room for a small place.
 - `risk/day` is the chance over 24 hours at the present wear, without the wear that the day adds.
 - The plan has six parts: each machine's firing hours, the charging hours, the cut order and the

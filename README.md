@@ -21,6 +21,9 @@ Each morning shows the station, the town and an imperfect forecast. Change the p
 The diesel only goes over its throttle when the battery can't make up the rest.
 `throttle off` lifts the throttle.
 
+While anyone is cut, the boilers make all they can, to end the cut sooner. The battery takes the
+surplus, and what it can't take is lost.
+
 Repairs and warm-ups run past midnight, so the outlook after each order covers tomorrow too. Put
 `tomorrow` before an order to plan for it. Tomorrow follows today in all that you leave alone.
 
@@ -48,13 +51,15 @@ island that the last one left. These hold for all of them, whatever the plan and
 - Nobody is cut unless everyone earlier in the order is cut too. The last place that was cut
   couldn't have been served along with the rest, by all that the wind, the battery and the running
   machines could give.
+- While anyone is cut, each running boiler makes all she can, within her hourly change and her most.
+  The diesel works no harder for it.
 - A machine that you fire warms up on time and then runs, unless it's broken, trips or is under
   repair itself.
 - A running machine trips just when the jolt is more than it can take. The jolt is the power that
   the others lost, less what the battery can give. Every trip goes back to a breakdown in that hour.
 - The battery keeps to its rate. It's only drawn on when each running machine is giving its all, or
-  has reached its throttle. The machines work harder to fill it in your charging hours, and in no
-  others.
+  has reached its throttle. The machines work harder to fill it in your charging hours. In other
+  hours, only the boilers do, and only while someone is cut. It takes what it can of any surplus.
 - The diesel only goes over its throttle while the battery gives all it can, and by no more than the
   lit neighborhoods need. Below the throttle, it makes what it would with none.
 - In any one hour, the diesel burns no more oil than if you'd lifted the throttle just before that
@@ -114,8 +119,8 @@ Reading commands, all that's printed, that the previews are right, the numbers a
 and the weather. So are the amounts of coal, wear, patience and extra hunger, the order of bookings
 for the same hour, that a seed repeats, and that the game doesn't crash. Generated seasons are
 audited hour by hour from their logs, and against a diary of the orders given for each day. One
-season's energy and cash are audited from what the built game prints, and its hours are compared
-with those from before there was a throttle. Scripted keepers show that care usually wins, and that
+season's energy and cash are audited from what the built game prints. It has no cuts, so its hours
+are compared with those from before there was a throttle. Scripted keepers show that care usually wins, and that
 doing nothing or firing everything loses.
 
 ## What's checked as it runs

@@ -3,19 +3,19 @@ test "the morning after a neglected day" {
   game.plan.repairs = [22, none, 23]
   game.play()
   expect status(game) == """
-    === Day 2 of 14, 00:00. Cash: 38,052 crowns ===
+    === Day 2 of 14, 00:00. Cash: 39,196 crowns ===
     Machine  state              wear  risk/day  fire  repair
     Agnes    in repair for 2 h   41%        8%  all   under way
     Bertha   cold                20%        1%  off   3 h, 3,000
     Diesel   cold                25%        2%  off   2 h, 2,000, booked at 23 yesterday
-    Battery  32 of 2400 kWh, charge off
+    Battery  50 of 2400 kWh, charge off
 
     Cut order   patience         busy  blackouts  catching up
-    1 Market    ###.......  24   9-19          3  +35% for 7 h
+    1 Market    ####......  34   9-19          4  +40% for 3 h
     2 Farms     ######....  52    5-9          1  +40% for 3 h
     3 Harbor    ######....  55   5-14          1  +60% for 2 h
     4 Terraces  ######....  53  16-22          1  +50% for 2 h
-    5 Clinic    ######....  53   8-18          1
+    5 Clinic    #######...  62   8-18          0
 
     Forecast             00   03   06   09   12   15   18   21
     Day 2     wind kW     0    0    7   53  106  177  900  900
@@ -23,8 +23,8 @@ test "the morning after a neglected day" {
     Day 3     wind kW  gale  900  900  513  245   75   93  225
               °C          6    6    6    6    7    6    3    3
 
-    If the forecast holds: CUTS at 0-19; -10,458 crowns.
-    The Clinic would run OUT OF PATIENCE at 06:00.
+    If the forecast holds: CUTS at 0-15 16-18 23-24; -5,708 crowns.
+    The Market would run OUT OF PATIENCE at 12:00.
     """
 }
 
@@ -143,10 +143,10 @@ test "each band of patience has its reputation" {
 }
 
 test "the outlook ends with tomorrow's, and warns of a loss then" {
-  expect outlook(Season(1)) == """
-    If the forecast holds: CUTS at 10-11 17-22; +5,650 crowns.
-    Tomorrow: CUTS at 5-18; +1,554 crowns.
-    The Market would run OUT OF PATIENCE at 17:00 tomorrow.
+  expect outlook(Season(25)) == """
+    If the forecast holds: CUTS at 5-14 15-24; +3,910 crowns.
+    Tomorrow: CUTS at 0-1 2-4 5-7 8-10 11-24; +1,608 crowns.
+    The Market would run OUT OF PATIENCE at 03:00 tomorrow.
     """
 }
 

@@ -33,6 +33,13 @@ fn Supply.throttled_bands(self, load: Size, throttle: Throttle) -> [Band; unit_c
   bands
 }
 
+// Keeps the boilers from being turned down from the most that they can make.
+fn hold_boilers_flat_out(edit bands: [Band; unit_count]) {
+  for at in 0..unit_count {
+    if Unit.all[at].is_boiler() { bands[at].low = bands[at].high }
+  }
+}
+
 // Where an hour's energy came from and where it went.
 pub data Flow {
   wind: Size,
@@ -69,6 +76,8 @@ pub spec fn is_throttled(at: Int, output: Int, throttle: Throttle) -> Bool {
   at == Int(Unit.diesel) and throttle is :at(wanted) and output >= wanted
 }
 
+spec fn is_boiler_in_a_cut(at: Int, has_cuts: Bool) -> Bool { has_cuts and at != Int(Unit.diesel) }
+
 // The diesel only goes over its throttle for the town's sake, once the battery gives all it can.
 pub spec fn keeps_to_throttle(charge: Charge, throttle: Throttle, flow: Flow) -> Bool {
   :at(wanted) = throttle else return true
@@ -85,8 +94,8 @@ spec fn is_cheapest_first(bands: [Band; unit_count], outputs: [Size; unit_count]
   }
 }
 
-// What a machine makes with no throttle: what's wanted, less the most of the cheaper machines and
-// the least of the dearer ones, as far as its own band allows.
+// What a machine that follows the load makes with no throttle: what's wanted, less the most of the
+// cheaper machines and the least of the dearer ones, as far as its own band allows.
 spec fn share(supply: Supply, load: Int, is_charging: Bool, at: Int) -> Int {
   require 0 <= at < unit_count
 
@@ -124,8 +133,15 @@ fn load_machines(bands: [Band; unit_count], wanted: Int) -> [Size; unit_count] {
 
 // Serves `load` from the wind, then the generators, and the battery last. A surplus always goes to
 // the battery, but the generators only work harder to fill it while `is_charging`. Beyond its
-// throttle, the diesel comes after the battery.
-pub fn dispatch(supply: Supply, load: Size, is_charging: Bool, throttle: Throttle = :off) -> Flow {
+// throttle, the diesel comes after the battery. In an hour that `has_cuts`, the boilers make all
+// they can, or they'd follow the load down and be too low to take anyone back.
+pub fn dispatch(
+  supply: Supply,
+  load: Size,
+  is_charging: Bool,
+  throttle: Throttle = :off,
+  has_cuts: Bool = false,
+) -> Flow {
   proved require load <= supply.limit()
   claim is_balanced(result) and result.used == load and result.wind == supply.wind
   claim every at in 0..unit_count {
@@ -139,10 +155,12 @@ pub fn dispatch(supply: Supply, load: Size, is_charging: Bool, throttle: Throttl
   claim result.stored <= min(battery_capacity - supply.charge, battery_rate)
   claim is_thrifty(supply.charge, result)
 
-  // No fuel or charge is spent on energy that's then dumped.
-  claim if result.dumped > 0 {
-    result.drawn == 0 and every at in 0..unit_count { result.outputs[at] == supply.bands[at].low }
+  // No fuel or charge is spent on energy that's then dumped, except by the boilers in a cut.
+  spec is_turned_down = every at in 0..unit_count {
+    is_boiler_in_a_cut(at, has_cuts) or result.outputs[at] == supply.bands[at].low
   }
+
+  claim if result.dumped > 0 { result.drawn == 0 and is_turned_down }
 
   // The machines do their utmost, or reach the throttle, before the battery is drawn on or a
   // charging hour is wasted, and otherwise they don't work to fill it.
@@ -154,9 +172,7 @@ pub fn dispatch(supply: Supply, load: Size, is_charging: Bool, throttle: Throttl
     }
   }
 
-  claim if taken > 0 and not is_charging {
-    every at in 0..unit_count { result.outputs[at] == supply.bands[at].low }
-  }
+  claim if taken > 0 and not is_charging { is_turned_down }
 
   claim result.outputs[Int(Unit.diesel)] == supply.bands[Int(Unit.diesel)].low
     or keeps_to_throttle(supply.charge, throttle, result)
@@ -164,13 +180,20 @@ pub fn dispatch(supply: Supply, load: Size, is_charging: Bool, throttle: Throttl
   // The throttle never changes a boiler's output, and only ever lowers the diesel's.
   claim every at in 0..unit_count {
     output = result.outputs[at]
-    unthrottled = share(supply, load, is_charging, at)
+    unthrottled = if is_boiler_in_a_cut(at, has_cuts) {
+      supply.bands[at].high
+    } else {
+      share(supply, load, is_charging, at)
+    }
+
     output == unthrottled or (output < unthrottled and is_throttled(at, output, throttle))
   }
 
   room = min(battery_rate, battery_capacity - supply.charge)
   wanted = if is_charging { load + room } else { load }
-  outputs = load_machines(supply.throttled_bands(load, throttle), wanted - supply.wind)
+  var bands = supply.throttled_bands(load, throttle)
+  if has_cuts { hold_boilers_flat_out(edit bands) }
+  outputs = load_machines(bands, wanted - supply.wind)
   made = supply.wind + outputs.sum()
   surplus = max(made - load, 0)
   intake = min(surplus, room)

@@ -62,3 +62,10 @@ test "the diesel goes over its throttle by just what the battery can't give" {
     expect flow.outputs == [900, 0, diesel] and flow.drawn == min(charge, 600) and flow.stored == 0
   }
 }
+
+test "in a cut, the boilers make all they can, and the diesel what it would have" {
+  for (load, is_charging, diesel) in [(0, false, 100), (700, false, 100), (700, true, 250)] {
+    flow = dispatch(supply(0, 0), load, is_charging, :at(250), has_cuts: true)
+    expect flow.outputs == [900, 0, diesel]
+  }
+}

@@ -124,9 +124,9 @@ pub fn Island.run_hour(edit self, hour: Hour, sky: Sky, luck: Luck, orders: Orde
   claim rules.cuts_only_as_needed(old self, orders, result)
   claim rules.works_to_end_cuts(old self, result.is_dark, result.flow)
   claim rules.holds_no_machine_back(old self, orders, result, self)
-  claim rules.uses_the_battery_well(old self, orders, result.flow)
+  claim rules.uses_the_battery_well(old self, orders, result.is_dark, result.flow)
   claim rules.burns_the_cheapest_fuel(old self, result.flow)
-  claim rules.throttles_only_the_diesel(old self, orders, result.flow)
+  claim rules.throttles_only_the_diesel(old self, orders, result.is_dark, result.flow)
   claim rules.burns_oil_by_output(result.flow.outputs, result.fuel)
   claim rules.wears_until_repaired(old self, result, self)
   claim rules.makes_up_for_blackouts(old self, result, self)
@@ -182,10 +182,13 @@ pub fn Island.run_hour(edit self, hour: Hour, sky: Sky, luck: Luck, orders: Orde
   limit = supply.limit()
   demands = demands_of(@neighborhoods, hour, sky)
   served = orders.cut_order.cut(demands, limit)
-  flow = grid.dispatch(supply, served.load, orders.is_charging, orders.throttle)
-  prove rules.uses_the_battery_well(old self, orders, flow)
+  has_cuts = served.is_dark.has(true)
+  flow = grid.dispatch(supply, served.load, orders.is_charging, orders.throttle, has_cuts)
+  prove every at in 0..unit_count { (flow.outputs[at] == 0) == (supply.bands[at].high == 0) }
+  prove rules.works_to_end_cuts(old self, served.is_dark, flow)
+  prove rules.uses_the_battery_well(old self, orders, served.is_dark, flow)
   prove rules.burns_the_cheapest_fuel(old self, flow)
-  prove rules.throttles_only_the_diesel(old self, orders, flow)
+  prove rules.throttles_only_the_diesel(old self, orders, served.is_dark, flow)
 
   @charge += flow.stored - flow.drawn
   fuel = work_machines(edit @machines, flow.outputs)

@@ -78,8 +78,8 @@ test "an outage's causes are given again only when they change" {
 test "an outage is blamed on just what held the supply down" {
   bitter = Sky { wind_speed: 0, temperature: -40 }
   entries = played(List.filled(6, (bitter, good_luck, firing([true, true, true]))))
-  expect entries[0].report.flow.outputs == [450, 0, 0]
-  expect shortage_causes(entries[0], bitter) == ["Bertha is warming up", "Diesel is warming up"]
+  expect shortage_causes(entries[0], bitter)
+    == ["Agnes is still building up steam", "Bertha is warming up", "Diesel is warming up"]
 
   // She rises from 970 kW to 1,070, and then stays there.
   expect shortage_causes(bad_night()[3], calm).has("Agnes is still building up steam")

@@ -16,9 +16,9 @@ pub spec fn are_kept(before: Island, orders: Orders, report: Report, after: Isla
     and cuts_only_as_needed(before, orders, report)
     and works_to_end_cuts(before, report.is_dark, report.flow)
     and holds_no_machine_back(before, orders, report, after)
-    and uses_the_battery_well(before, orders, report.flow)
+    and uses_the_battery_well(before, orders, report.is_dark, report.flow)
     and burns_the_cheapest_fuel(before, report.flow)
-    and throttles_only_the_diesel(before, orders, report.flow)
+    and throttles_only_the_diesel(before, orders, report.is_dark, report.flow)
     and burns_oil_by_output(report.flow.outputs, report.fuel)
     and wears_until_repaired(before, report, after)
     and makes_up_for_blackouts(before, report, after)
@@ -85,9 +85,14 @@ pub spec fn holds_no_machine_back(
     }
 }
 
-pub spec fn uses_the_battery_well(before: Island, orders: Orders, flow: Flow) -> Bool {
+pub spec fn uses_the_battery_well(
+  before: Island,
+  orders: Orders,
+  is_dark: [Bool; place_count],
+  flow: Flow,
+) -> Bool {
   grid.is_thrifty(before.charge, flow)
-    and charges_as_ordered(before, orders, flow)
+    and charges_as_ordered(before, orders, is_dark, flow)
     and grid.keeps_to_throttle(before.charge, orders.throttle, flow)
 }
 
@@ -158,8 +163,13 @@ spec fn lowest(before: Machine) -> Int { max(before.unit.least, before.output - 
 
 // The machines give their all, or reach the throttle, before the battery is drawn on or goes short
 // in a charging hour. In other hours, they only make a surplus if they can't be turned down any
-// further.
-spec fn charges_as_ordered(before: Island, orders: Orders, flow: Flow) -> Bool {
+// further. Only a boiler in an hour of cuts is let off that.
+spec fn charges_as_ordered(
+  before: Island,
+  orders: Orders,
+  is_dark: [Bool; place_count],
+  flow: Flow,
+) -> Bool {
   intake = flow.stored + flow.charging_loss
   has_room = intake < min(grid.battery_rate, grid.battery_capacity - before.charge)
   wants_more = flow.drawn > 0 or (orders.is_charging and has_room)
@@ -168,7 +178,8 @@ spec fn charges_as_ordered(before: Island, orders: Orders, flow: Flow) -> Bool {
     machine = before.machines[at]
     output = flow.outputs[at]
     is_at_top = output == utmost(machine, output) or grid.is_throttled(at, output, orders.throttle)
-    (not wants_more or is_at_top) and (not wants_less or output <= lowest(machine))
+    (not wants_more or is_at_top)
+      and (not wants_less or output <= lowest(machine) or is_boiler_in_a_cut(at, is_dark))
   }
 }
 
@@ -224,8 +235,8 @@ pub spec fn trips_by_the_jolt(
   }
 }
 
-// What a machine that ran would make with no throttle: what's wanted, less the most of the cheaper
-// machines and the least of the dearer ones, as far as its own limits allow.
+// What a machine that follows the load would make with no throttle: what's wanted, less the most of
+// the cheaper machines and the least of the dearer ones, as far as its own limits allow.
 spec fn unthrottled_output(before: Island, is_charging: Bool, flow: Flow, at: Int) -> Int {
   require 0 <= at < unit_count
 
@@ -250,10 +261,20 @@ spec fn unthrottled_output(before: Island, is_charging: Bool, flow: Flow, at: In
 }
 
 // The throttle never changes a boiler's output, and only ever lowers the diesel's.
-pub spec fn throttles_only_the_diesel(before: Island, orders: Orders, flow: Flow) -> Bool {
+pub spec fn throttles_only_the_diesel(
+  before: Island,
+  orders: Orders,
+  is_dark: [Bool; place_count],
+  flow: Flow,
+) -> Bool {
   every at in 0..unit_count {
     output = flow.outputs[at]
-    unthrottled = unthrottled_output(before, orders.is_charging, flow, at)
+    unthrottled = if is_boiler_in_a_cut(at, is_dark) {
+      utmost(before.machines[at], output)
+    } else {
+      unthrottled_output(before, orders.is_charging, flow, at)
+    }
+
     output == unthrottled
       or (output < unthrottled and grid.is_throttled(at, output, orders.throttle))
   }

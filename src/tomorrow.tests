@@ -22,19 +22,25 @@ test "cuts that follow a late repair are seen the day before" {
 }
 
 test "tomorrow's plan has all 24 hours, even after the one that would lose the game" {
+  var game = Season(25)
+  expect say(edit game, "status").ends_with("OUT OF PATIENCE at 03:00 tomorrow.")
+  expect say(edit game, "tomorrow plan").lines().filter_map(line => line.first_bytes(2).to_int())
+    == List.filled_by(24, hour => hour)
+}
+
+test "tomorrow's plan has a title, a row for each hour and the totals" {
   var game = Season(1)
   lines = say(edit game, "tomorrow plan").lines().map(line => "{line}")
-  expect lines.filter_map(line => line.first_bytes(2).to_int()) == List.filled_by(24, hour => hour)
   expect lines.first_items(3).join("\n") == """
     --- The plan, by the forecast, for day 2 ---
     hr  °C  need used spare wind  Agnes Bertha Diesel batt level lost coal oil mood
-    00   2  1200 1200     1    0   1200      -      -    -     1    -  700   -   42
+    00   2  1160 1160    90    0   1160      -      -    -    50    -  682   -   48
     """
   expect lines.last_items(4).join("\n") == """
-    23   7   971  971   178 gale    650      -      - -321   178    -  453   -    0
-    Energy  28,197 kWh supplied = 27,646 used + 498 stored + 53 lost
-    Fuel    13,669 kg of coal and 0 L of oil
-    Money   55,292 sales - 27,338 fuel - 0 parts - 26,400 wages = +1,554
+    23   7   935  935   315 gale    650      -      - -285   680    -  453   -   21
+    Energy  32,752 kWh supplied = 30,510 used + 2,021 stored + 221 lost
+    Fuel    15,232 kg of coal and 0 L of oil
+    Money   61,020 sales - 30,464 fuel - 0 parts - 26,400 wages = +4,156
     """
 }
 
@@ -133,7 +139,7 @@ test "today's leftovers go ahead of tomorrow's bookings" {
     If the forecast holds: no cuts, 475 kW to spare at 16:00; -1,774 crowns.
     Tomorrow: no cuts, 299 kW to spare at 16:00; -2,376 crowns.
     """
-  expect say(edit game, "tomorrow repair agnes 0").ends_with("5-6 7-14 16-19; -9,694 crowns.")
+  expect say(edit game, "tomorrow repair agnes 0").ends_with("5-6 7-14 17-18; -8,844 crowns.")
   expect say(edit game, "status").contains("""
     Agnes    making 450 kW   35%        5%  all   4 h, 4,000, booked at 0 tomorrow
     Bertha   cold            20%        1%  all   3 h, 3,000, booked at 22
@@ -163,7 +169,7 @@ test "a breakdown doesn't bring tomorrow forward, but its booking can be moved t
     From midnight: fire diesel 0-8
     """)
   expect paused.ends_with("""
-    Tomorrow: CUTS at 8-18; -21,288 crowns.
+    Tomorrow: CUTS at 8-17; -20,904 crowns.
     Agnes is broken! Type 'repair agnes' to send the crew.
     """)
   expect say(edit game, "repair agnes") == """
@@ -205,9 +211,8 @@ test "'tomorrow off' drops all of tomorrow's orders and bookings" {
   var game = after(1, ["tomorrow repair bertha 3", "tomorrow charge all"])
   expect say(edit game, "tomorrow off") == """
     Tomorrow follows today's plan.
-    If the forecast holds: CUTS at 10-11 17-22; +5,650 crowns.
-    Tomorrow: CUTS at 5-18; +1,554 crowns.
-    The Market would run OUT OF PATIENCE at 17:00 tomorrow.
+    If the forecast holds: CUTS at 10-11 18-19 20-22; +6,154 crowns.
+    Tomorrow: CUTS at 5-12 13-14 17-18; +4,156 crowns.
     """
 }
 

@@ -15,7 +15,7 @@ printf '%s\n' 'fire bertha all' 'charge all' go go go \
 grep -q '^YOU WIN' out
 grep -q '^Cuts in 0 of 336 hours' out
 
-# That season has no throttle, so every hour is as the game printed it before there was one.
+# That season has no throttle and no cuts, so every hour is as it was before there was a throttle.
 test "$(grep '^[0-2][0-9] ' out | cksum)" = '3001746098 26880'
 
 # Each day's printed energy adds up.
