@@ -1,5 +1,6 @@
 // The diesel's throttle, as a player meets it: lines are typed, and the replies are read.
 import ./player { after, say }
+import ./season { Season }
 
 test "the throttle saves oil in the outlook and the preview, until it's turned off" {
   var game = after(10, ["fire diesel 15-22", "charge all"])
@@ -102,4 +103,17 @@ test "a throttle waits for the day that the diesel is fired" {
   expect say(edit game, "go").contains("\nFuel    16,578 kg of coal and 0 L of oil\n")
   for line in ["fire diesel 15-22", "fire bertha 2-14", "charge all"] { _ = say(edit game, line) }
   expect say(edit game, "go").contains("\nFuel    14,430 kg of coal and 308 L of oil\n")
+}
+
+const warning = "But a throttle runs the battery down, which can cause cuts in later hours."
+
+fn dark_hours(game: Season) -> List<Int> {
+  game.log.filter(entry => entry.report.has_cuts()).map(entry => Int(entry.report.hour))
+}
+
+test "a throttle can cause a cut, and the rules say so" {
+  expect dark_hours(after(5, ["fire diesel 15-22", "go"])) == []
+  var game = after(5, ["fire diesel 15-22", "throttle 200", "go"])
+  expect dark_hours(game) == [17, 18]
+  expect say(edit game, "rules").contains("rather than cut anyone.\n{warning}\n")
 }
