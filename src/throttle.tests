@@ -1,4 +1,7 @@
 // The diesel's throttle, as a player meets it: lines are typed, and the replies are read.
+import ./grid { DieselOutput }
+import ./manual
+import ./plan { Timetable }
 import ./player { after, say }
 import ./season { Season }
 
@@ -116,4 +119,26 @@ test "a throttle can cause a cut, and the rules say so" {
   var game = after(5, ["fire diesel 15-22", "throttle 200", "go"])
   expect dark_hours(game) == [17, 18]
   expect say(edit game, "rules").contains("rather than cut anyone.\n{warning}\n")
+}
+
+test "any cut that a throttle causes comes about in the way that the rules warn of" (
+  seed: Int,
+  throttle: DieselOutput,
+  is_charging: Timetable,
+) {
+  var free = after(seed, ["fire diesel all"])
+  free.plan.is_charging = is_charging
+  var held = copy free
+  _ = say(edit held, "throttle {throttle}")
+  while free.ending() is none { free.play() }
+  while held.ending() is none { held.play() }
+
+  var has_run_down = false
+  for at, entry in held.log.first_items(free.log.size) {
+    if entry.report.has_cuts() and not free.log[at].report.has_cuts() {
+      expect has_run_down and manual.rules().contains(warning)
+    }
+
+    if entry.after.charge < free.log[at].after.charge { has_run_down = true }
+  }
 }
