@@ -18,8 +18,8 @@ Each morning shows the station, the town and an imperfect forecast. Change the p
     plan                  preview the day by the forecast
     go                    run it, and read the hourly log
 
-The diesel only goes over its throttle when the battery can't make up the rest.
-`throttle off` lifts the throttle.
+The diesel only goes over its throttle when the battery can't make up the rest. But a throttle runs
+the battery down, which can cause cuts in later hours. `throttle off` lifts the throttle.
 
 While anyone is cut, the boilers make all they can, to end the cut sooner. The battery takes the
 surplus, and what it can't take is lost.

@@ -8,6 +8,8 @@ test "the rules give each machine's ratings, each place's needs and the prices" 
     The wind is used first, then Agnes, Bertha and the diesel, and the battery last.
     A throttle holds the diesel back, even when charging, and the battery makes up
     the rest. If the battery can't, the diesel goes over rather than cut anyone.
+    But a throttle runs the battery down, which can cause cuts in later hours.
+    While anyone is cut, the boilers make all they can, to end the cut sooner.
     A machine that goes out warms up from the start. Starting and running wear it,
     and worn machines break down. An overhaul is far cheaper than a breakdown.
     Whatever part of a breakdown the battery can't cushion may trip the others.
