@@ -1,13 +1,7 @@
 # Notes
 
 ## Open questions about the spec
-- **What if the battery can't make up what the throttle holds back?** The ticket doesn't say. Cutting
-  somebody would break rule 4, so the battery gives all it can, and the diesel goes over the throttle
-  by just what's still missing.
-- **Is rule 12 about one hour, or two whole seasons?** It's taken as one hour, from the same island.
-  A battery that the throttle has run down is refilled in later charging hours, so those can burn
-  more than in a season that never had a throttle. The ticket's own case with seed 2 does that: 90 L
-  at 19:00 on day 2, against 76.
+None.
 
 ## Rules that must always hold
 1. In every hour, the energy supplied equals the energy used, stored or lost.
@@ -26,7 +20,8 @@
     twice.
 11. Until their first cut, seasons played without a throttle run exactly as they did before there
     was one.
-12. In no hour does the throttle make the diesel burn more oil than it would have without it.
+12. In any one hour, from the same island, the diesel burns no more oil with a throttle than without
+    one. Later hours may burn more, to refill the battery or to feed a hungry place.
 13. The log never says that a boiler is building up steam unless her output rose in that hour.
 14. While anyone sits in the dark, no running boiler makes less than she could.
 
@@ -46,6 +41,8 @@
 - The throttle is one whole number from 100 to 600, in digits, or `off`, which is how the game begins.
 - What the diesel would have made for the town beyond its throttle comes from the battery, even in a
   charging hour. It works to fill the battery only up to the throttle.
+- When the battery can't make up the rest, it gives all it can, and the diesel goes over its throttle
+  by just what's missing.
 - The throttle doesn't light the diesel or put it out, or change how the wind and the boilers are
   loaded. `spare` still counts all that the diesel could make.
 - A tripped machine relights by itself, and the trip wears it. A broken one waits for the crew. Both

@@ -62,9 +62,9 @@ island that the last one left. These hold for all of them, whatever the plan and
   hours, only the boilers do, and only while someone is cut. It takes what it can of any surplus.
 - The diesel only goes over its throttle while the battery gives all it can, and by no more than the
   lit neighborhoods need. Below the throttle, it makes what it would with none.
-- In any one hour, the diesel burns no more oil than if you'd lifted the throttle just before that
-  hour. The boilers, the cuts and `spare` are the same either way. This doesn't hold against a
-  season that never had a throttle: running the battery down can cost oil or cause cuts later.
+- In any one hour, from the same island, the diesel burns no more oil with a throttle than without
+  one. The boilers, the cuts and `spare` are the same either way. Later hours may have more cuts, or
+  burn more oil, to refill the battery or to feed a hungry place.
 - Bertha makes no more than she must while Agnes could take the load, and nor does the diesel while
   either of them could.
 - Running wears a machine, and standing cold doesn't. Only a finished repair takes the wear away.

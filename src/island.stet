@@ -214,8 +214,9 @@ pub fn Island.run_hour(edit self, hour: Hour, sky: Sky, luck: Luck, orders: Orde
   }
 }
 
-// Nothing calls this but the prover. Beside the same hour with no throttle, the diesel burns no
-// more oil, and the wind, the boilers, the cuts and the power to spare are all the same.
+// Nothing calls this but the prover. Beside the same hour, from the same island, with no throttle,
+// the diesel burns no more oil, and the wind, the boilers, the cuts and the power to spare are all
+// the same. It says nothing of later hours.
 pub fn throttle_does_no_harm(
   island: Island,
   hour: Hour,
