@@ -158,3 +158,25 @@ test "the outlook leaves tomorrow out if today is lost" {
     The Harbor would run OUT OF PATIENCE at 13:00.
     """
 }
+
+test "the forecast shows a gale that falls between two columns" {
+  expect forecast(Season(40)) == """
+    Forecast            00   03   06   09   12    15   18   21
+    Day 1     wind kW  900  900  693  560  900  gale  900  900
+              °C         4    4    3    2    6     8    7    7
+    Day 2     wind kW  544  361  205  113   75    44    4    0
+              °C         7    7    6    5    5     3    0    1
+
+    """
+}
+
+test "the forecast shows a gale in the last hours of a day" {
+  expect forecast(Season(47)) == """
+    Forecast             00   03   06   09   12   15   18    21
+    Day 1     wind kW   277  245  205  186  245  312  900  gale
+              °C          4    4    4    3    6    6    5     5
+    Day 2     wind kW  gale  900  900  266  455  693  900   900
+              °C          5    5    5    6    8    8    7     8
+
+    """
+}
