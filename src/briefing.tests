@@ -180,3 +180,27 @@ test "the forecast shows a gale in the last hours of a day" {
 
     """
 }
+
+test "the table shows every gale that's forecast for its days, and makes up none" (seed: Int) {
+  var game = Season(seed)
+  game.plan.is_lit[1] = plan.all_day
+  while game.ending() is none {
+    rows = forecast(game).lines().map(row => row.words().list().last_items(8).map(cell => "{cell}"))
+    for ahead in 0..min(2, 14 - game.day()) {
+      skies = game.forecast(game.day() + ahead)
+      winds = rows[1 + 2 * ahead]
+      for hour, sky in skies {
+        if sky.is_stormy() { expect winds[hour / 3] == "gale" }
+      }
+
+      for column, hours in skies.chunks(3) {
+        expect rows[2 + 2 * ahead][column] == "{hours[0].temperature}"
+        if not hours.any(sky => sky.is_stormy()) {
+          expect winds[column] == "{hours[0].wind_power()}"
+        }
+      }
+    }
+
+    game.play()
+  }
+}
