@@ -24,6 +24,7 @@ None.
     one. Later hours may burn more, to refill the battery or to feed a hungry place.
 13. The log never says that a boiler is building up steam unless her output rose in that hour.
 14. While anyone sits in the dark, no running boiler makes less than she could.
+15. Every gale forecast for the table's days shows in the forecast table.
 
 ## Other rules
 - A breakdown pauses the day. It goes on from the next hour, under whatever today's plan says by
@@ -64,6 +65,8 @@ None.
 - Parts are paid for when a repair begins, even on credit, and a repair that has begun can't be
   canceled. Mending a breakdown takes twice the hours of an overhaul, and five times the parts.
 - The turbines stop in a gale. Wind that nobody can use counts as supplied and lost.
+- A wind column in the forecast table reads "gale" if one is forecast for its own hour or either of
+  the next two. Every other figure in the table is for the column's own hour.
 - The outlook lists each day's cuts earliest first, so '0-2 22-24' is never written as '22-2'.
 - Every outlook ends with tomorrow's, which starts where today's preview ends. Its crowns are
   tomorrow's alone, though its warning of bankruptcy counts today's too. The outlook follows each

@@ -11,6 +11,7 @@ import ./machines { Machine, Unit }
 import ./plan { Booking, Changes, Timetable }
 import ./season { Ending, Entry, Season }
 import ./town { Neighborhood }
+import ./weather { Sky }
 
 fn machine_state(game: Season, machine: Machine) -> Text {
   if game.is_in_repair(machine.unit) and game.island.shift is some(shift) {
@@ -121,14 +122,19 @@ fn neighborhoods(game: Season) -> Text {
   unicode.format_table(rows, [:left, :left, :right, :right, :right])
 }
 
+// A column has the wind of its first hour, unless there's a gale in any of them.
+fn wind_cell(skies: [Sky]) -> Text {
+  journal.wind_text(skies.first_where(sky => sky.is_stormy()) else skies[0])
+}
+
 // Today and tomorrow, in steps of three hours.
 fn forecast(game: Season) -> Text {
   hours = List.filled_by(8, step => step * 3)
   var rows: List<List<Text>> = [["Forecast", ""] + hours.map(hour => hour.zero_pad(2))]
   for day in game.day()..min(game.day() + 2, season.days) {
-    skies = hours.map(hour => game.forecast(day)[hour])
-    rows.push(["Day {day + 1}", "wind kW"] + skies.map(sky => journal.wind_text(sky)))
-    rows.push(["", "°C"] + skies.map(sky => "{sky.temperature}"))
+    skies = game.forecast(day)
+    rows.push(["Day {day + 1}", "wind kW"] + hours.map(hour => wind_cell(skies[hour..hour + 3])))
+    rows.push(["", "°C"] + hours.map(hour => "{skies[hour].temperature}"))
   }
 
   unicode.format_table(rows, List.filled_by(10, at => if at < 2 { :left } else { :right }))

@@ -17,11 +17,11 @@ test "the morning after a neglected day" {
     4 Terraces  ######....  53  16-22          1  +50% for 2 h
     5 Clinic    #######...  62   8-18          0
 
-    Forecast             00   03   06   09   12   15   18   21
-    Day 2     wind kW     0    0    7   53  106  177  900  900
-              °C          2    2    3    4    8   10    9    8
-    Day 3     wind kW  gale  900  900  513  245   75   93  225
-              °C          6    6    6    6    7    6    3    3
+    Forecast             00   03   06   09   12   15   18    21
+    Day 2     wind kW     0    0    7   53  106  177  900  gale
+              °C          2    2    3    4    8   10    9     8
+    Day 3     wind kW  gale  900  900  513  245   75   93   225
+              °C          6    6    6    6    7    6    3     3
 
     If the forecast holds: CUTS at 0-15 16-18 23-24; -5,708 crowns.
     The Market would run OUT OF PATIENCE at 12:00.

@@ -31,6 +31,7 @@ test "the rules give each machine's ratings, each place's needs and the prices" 
     In the log, 'need' is the town's demand in kW, and 'spare' is how much more you
     could have served. 'batt' is kWh into or out of the battery, and 'level' is its
     charge. 'lost' is wasted energy, and 'mood' is the lowest patience in town.
+    In the forecast, 'gale' means a gale in that hour or either of the next two.
     """
 }
 
