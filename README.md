@@ -119,9 +119,9 @@ Reading commands, all that's printed, that the previews are right, the numbers a
 and the weather. So are the amounts of coal, wear, patience and extra hunger, the order of bookings
 for the same hour, that a seed repeats, and that the game doesn't crash. Generated seasons are
 audited hour by hour from their logs, and against a diary of the orders given for each day. One
-season's energy and cash are audited from what the built game prints. It has no cuts, so its hours
-are compared with those from before there was a throttle. Scripted keepers show that care usually wins, and that
-doing nothing or firing everything loses.
+season's energy and cash are audited from what the built game prints. Two seasons' hours, up to any first
+cut, are compared with those from before there was a throttle. Scripted keepers show that care
+usually wins, and that doing nothing or firing everything loses.
 
 ## What's checked as it runs
 Where the compiler can't prove that a number stays in its range, as the battery's charge has to, or

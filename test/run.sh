@@ -32,6 +32,10 @@ tr -d , < out | awk '
   /Cash: / { sub(/.*Cash: /, ""); shown++; if ($1 != cash) bad = 1 }
   END { exit bad || shown < 15 }'
 
+# A season that does have cuts is as it was then until the first, at 11:00 on day 2.
+printf '%s\n' 'fire bertha 13-22' 'cut terraces' go go | "$PROGRAM" --seed 158 > out
+test "$(grep '^[0-2][0-9] ' out | head -n 35 | cksum)" = '3983361825 2800'
+
 # A very long line is one mistake, and the game goes on.
 { head -c 10000000 /dev/zero | tr '\0' x; printf '\nquit\n'; } | "$PROGRAM" > out
 grep -q "^I don't follow" out
