@@ -57,16 +57,17 @@ island that the last one left. These hold for all of them, whatever the plan and
   repair itself.
 - A running machine trips just when the jolt is more than it can take. The jolt is the power that
   the others lost, less what the battery can give. Every trip goes back to a breakdown in that hour.
-- The battery keeps to its rate. It's only drawn on when each running machine is giving its all, or
-  has reached its throttle. The machines work harder to fill it in your charging hours. In other
-  hours, only the boilers do, and only while someone is cut. It takes what it can of any surplus.
+- The battery keeps to its rate, and takes what it can of any surplus. It's only drawn on when each
+  running machine is giving its all, or has reached its throttle.
+- The machines work harder to fill the battery in your charging hours. Apart from the boilers in an
+  hour of cuts, they do so in no other hour, and make no more than they must while power is lost.
 - The diesel only goes over its throttle while the battery gives all it can, and by no more than the
   lit neighborhoods need. Below the throttle, it makes what it would with none.
 - In any one hour, from the same island, the diesel burns no more oil with a throttle than without
   one. The boilers, the cuts and `spare` are the same either way. Later hours may have more cuts, or
   burn more oil, to refill the battery or to feed a hungry place.
-- Bertha makes no more than she must while Agnes could take the load, and nor does the diesel while
-  either of them could.
+- Bertha makes no more than she must unless Agnes is giving her all or isn't running, and nor does
+  the diesel unless that's so of them both.
 - Running wears a machine, and standing cold doesn't. Only a finished repair takes the wear away.
 - The crew finishes one job before it starts another, and a job's parts are paid for once.
 - A neighborhood needs a lit hour to catch up for each dark one. Until then it asks for more than
@@ -122,6 +123,9 @@ audited hour by hour from their logs, and against a diary of the orders given fo
 season's energy and cash are audited from what the built game prints. Two seasons' hours, up to any first
 cut, are compared with those from before there was a throttle. Scripted keepers show that care
 usually wins, and that doing nothing or firing everything loses.
+
+Generated seasons also check that the log says a boiler is building up steam just when her output
+rose and is below her most, and that the forecast table shows every gale forecast for its days.
 
 ## What's checked as it runs
 Where the compiler can't prove that a number stays in its range, as the battery's charge has to, or

@@ -96,7 +96,7 @@ pub spec fn uses_the_battery_well(
     and grid.keeps_to_throttle(before.charge, orders.throttle, flow)
 }
 
-// A machine makes no more than it must while a cheaper one could take the load.
+// A machine makes no more than it must while a cheaper one could make more.
 pub spec fn burns_the_cheapest_fuel(before: Island, flow: Flow) -> Bool {
   every dearer in 0..unit_count {
     flow.outputs[dearer] <= lowest(before.machines[dearer]) or every cheaper in 0..dearer {
