@@ -42,8 +42,8 @@ None.
 - The throttle is one whole number from 100 to 600, in digits, or `off`, which is how the game begins.
 - What the diesel would have made for the town beyond its throttle comes from the battery, even in a
   charging hour. It works to fill the battery only up to the throttle.
-- When the battery can't make up the rest, it gives all it can, and the diesel goes over its throttle
-  by just what's missing.
+- When the battery can't make up the rest, it gives all it can, and the diesel goes over its
+  throttle by just what's missing.
 - The throttle doesn't light the diesel or put it out, or change how the wind and the boilers are
   loaded. `spare` still counts all that the diesel could make.
 - A tripped machine relights by itself, and the trip wears it. A broken one waits for the crew. Both

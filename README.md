@@ -120,8 +120,8 @@ Reading commands, all that's printed, that the previews are right, the numbers a
 and the weather. So are the amounts of coal, wear, patience and extra hunger, the order of bookings
 for the same hour, that a seed repeats, and that the game doesn't crash. Generated seasons are
 audited hour by hour from their logs, and against a diary of the orders given for each day. One
-season's energy and cash are audited from what the built game prints. Two seasons' hours, up to any first
-cut, are compared with those from before there was a throttle. Scripted keepers show that care
+season's energy and cash are audited from what the built game prints. Two seasons' hours, up to any
+first cut, are compared with those from before there was a throttle. Scripted keepers show that care
 usually wins, and that doing nothing or firing everything loses.
 
 Generated seasons also check that the log says a boiler is building up steam just when her output
