@@ -1,6 +1,6 @@
 // One hour in the life of the station and the town. It's claimed to keep the game's rules.
 import ./crew { Shift }
-import ./cuts { CutOrder }
+import ./cuts { CutOrder, Cuts }
 import ./failures { Failure, Luck }
 import ./grid { Charge, Flow, Supply, Throttle }
 import ./machines { Band, Machine, Unit, unit_count }
@@ -61,6 +61,99 @@ pub fn Report.spare(self) -> Int { @limit - @demands.sum() }
 
 pub fn Report.has_cuts(self) -> Bool { @is_dark.has(true) }
 
+pub fn Island.run_hour(edit self, hour: Hour, sky: Sky, luck: Luck, orders: Orders) -> Report {
+  claim terminates
+  claim result.hour == hour and result.sky == sky
+  claim rules.are_kept(old self, orders, result, self)
+  claim rules.breaks_only_on_a_bad_roll(old self, orders, luck, result.shift, result.failures)
+
+  // The crew and the stokers set to work, and machines may fail.
+  Station { machines, shift, failures: failed } = @ready_station(orders, luck)
+
+  // Places are cut until the rest can be served, and their load is shared out.
+  supply = Supply { wind: sky.wind_power(), bands: bands_of(machines), charge: @charge }
+  limit = supply.limit()
+  demands = demands_of(@neighborhoods, hour, sky)
+  served = orders.cut_order.cut(demands, limit)
+  flow = @serve(served, supply, orders)
+
+  // The hour passes for the battery, the machines, the crew and the town.
+  @charge += flow.stored - flow.drawn
+  @machines = machines
+  fuel = work_machines(edit @machines, flow.outputs)
+  @shift = shift
+  if shift is some(work) { crew.end_shift(work, edit @machines) }
+  spend_hour(edit @neighborhoods, hour, served.is_dark)
+
+  Report { hour, sky, limit, demands, is_dark: served.is_dark, flow, fuel, failures: failed, shift }
+}
+
+// The machines as they stand when the load comes on, and what has put them so.
+data Station { machines: [Machine; unit_count], shift: Shift?, failures: List<Failure> }
+
+fn Island.ready_station(self, orders: Orders, luck: Luck) -> Station {
+  claim crew.is_next_shift(@shift, orders.repair, @machines, result.shift)
+  claim rules.breaks_only_on_a_bad_roll(self, orders, luck, result.shift, result.failures)
+  claim rules.trips_by_the_jolt(self, orders, result.shift, result.failures)
+  claim every at in 0..unit_count {
+    is_readied(@machines[at], orders, result, result.machines[at])
+  }
+
+  var machines = @machines
+  shift = crew.next_shift(@shift, orders.repair, edit machines)
+  tend_fires(edit machines, orders.is_lit)
+
+  // `strike` speaks of the machines that it's given, and the rules of the island's. This step says
+  // that whatever is still running is the same in both.
+  spec tended = machines
+  prove every at in 0..unit_count {
+    before = @machines[at]
+    if before.output > 0 and rules.is_in_service(before, orders, shift) {
+      tended[at] == before
+    } else {
+      tended[at].output == 0
+    }
+  }
+
+  failed = failures.strike(edit machines, luck, grid.battery_power(@charge))
+
+  // `strike` measures a jolt by the output that has gone, and the rules by the list of failures.
+  // This step says that those agree.
+  prove every at in 0..unit_count {
+    rules.power_lost(@machines[at], failed) == tended[at].output - machines[at].output
+  }
+
+  Station { machines, shift, failures: failed }
+}
+
+// What the proof of the rest of the hour needs to know of a machine. It's lit if it's in service
+// and hasn't broken down, and then it goes on from where it was unless it has tripped.
+spec fn is_readied(before: Machine, orders: Orders, station: Station, after: Machine) -> Bool {
+  unit = before.unit
+  has_broken_down = failures.has_broken_down(station.failures, unit)
+  goes_on = after.is_lit and not failures.has_tripped(station.failures, unit)
+  after.unit == unit
+    and after.is_lit == (rules.is_in_service(before, orders, station.shift) and not has_broken_down)
+    and after.warmth == (if goes_on { before.warmth } else { 0 })
+    and after.output == (if goes_on { before.output } else { 0 })
+    and after.is_broken == (before.is_broken or has_broken_down or station.shift?.unit == unit)
+    and after.wear >= before.wear
+    and (after.is_lit or after.wear == before.wear)
+}
+
+// Shares out the load that's left. `dispatch` speaks of bands, and the rules of the island's
+// machines. The step from one to the other is too long to prove in the midst of `run_hour`.
+fn Island.serve(self, served: Cuts, supply: Supply, orders: Orders) -> Flow {
+  proved require served.load <= supply.limit() and supply.charge == @charge
+  proved require every at in 0..unit_count {
+    supply.bands[at].high == 0 or supply.bands[at] == @machines[at].band()
+  }
+
+  claim rules.shares_the_load_well(self, orders, served.is_dark, result)
+
+  grid.dispatch(supply, served.load, orders.is_charging, orders.throttle, served.is_dark.has(true))
+}
+
 fn tend_fires(edit machines: [Machine; unit_count], is_lit: [Bool; unit_count]) {
   for at in 0..unit_count {
     if is_lit[at] { machines[at].light() } else { machines[at].put_out() }
@@ -116,104 +209,6 @@ fn spend_hour(edit town: [Neighborhood; place_count], hour: Hour, is_dark: [Bool
   }
 }
 
-pub fn Island.run_hour(edit self, hour: Hour, sky: Sky, luck: Luck, orders: Orders) -> Report {
-  claim terminates
-  claim result.hour == hour and result.sky == sky
-  claim rules.conserves_energy(old self, result, self)
-  claim rules.keeps_machines_within_limits(old self, result, self)
-  claim rules.cuts_only_as_needed(old self, orders, result)
-  claim rules.works_to_end_cuts(old self, result.is_dark, result.flow)
-  claim rules.holds_no_machine_back(old self, orders, result, self)
-  claim rules.uses_the_battery_well(old self, orders, result.is_dark, result.flow)
-  claim rules.burns_the_cheapest_fuel(old self, result.flow)
-  claim rules.throttles_only_the_diesel(old self, orders, result.is_dark, result.flow)
-  claim rules.burns_oil_by_output(result.flow.outputs, result.fuel)
-  claim rules.wears_until_repaired(old self, result, self)
-  claim rules.makes_up_for_blackouts(old self, result, self)
-
-  // Only a bad roll breaks a machine.
-  claim every at in 0..unit_count {
-    before = old @machines[at]
-    failures.has_broken_down(result.failures, before.unit)
-      == (rules.is_in_service(before, orders, result.shift)
-        and failures.is_unlucky(before, luck[at]))
-  }
-
-  @shift = crew.next_shift(@shift, orders.repair, edit @machines)
-  tend_fires(edit @machines, orders.is_lit)
-  spec tended = @machines
-  prove every at in 0..unit_count {
-    before = old @machines[at]
-    if before.output > 0 and rules.is_in_service(before, orders, @shift) {
-      tended[at] == before
-    } else {
-      tended[at].output == 0
-    }
-  }
-
-  failed = failures.strike(edit @machines, luck, grid.battery_power(@charge))
-  prove every at in 0..unit_count {
-    rules.power_lost(old @machines[at], failed) == tended[at].output - @machines[at].output
-  }
-
-  prove rules.trips_by_the_jolt(old self, orders, @shift, failed)
-
-  prove every at in 0..unit_count {
-    before = old @machines[at]
-    machine = @machines[at]
-    machine.wear >= before.wear and (machine.is_lit or machine.wear == before.wear)
-  }
-
-  prove every at in 0..unit_count {
-    before = old @machines[at]
-    machine = @machines[at]
-    has_broken_down = failures.has_broken_down(failed, before.unit)
-    keeps_warmth = machine.is_lit and not failures.has_tripped(failed, before.unit)
-    machine.is_lit == (rules.is_in_service(before, orders, @shift) and not has_broken_down)
-      and machine.warmth == (if keeps_warmth { before.warmth } else { 0 })
-      and machine.is_broken == (before.is_broken or has_broken_down or @shift?.unit == before.unit)
-  }
-
-  supply = Supply { wind: sky.wind_power(), bands: bands_of(@machines), charge: @charge }
-  prove every at in 0..unit_count {
-    supply.bands[at].high == 0 or supply.bands[at] == (old @machines[at]).band()
-  }
-
-  limit = supply.limit()
-  demands = demands_of(@neighborhoods, hour, sky)
-  served = orders.cut_order.cut(demands, limit)
-  has_cuts = served.is_dark.has(true)
-  flow = grid.dispatch(supply, served.load, orders.is_charging, orders.throttle, has_cuts)
-  prove every at in 0..unit_count { (flow.outputs[at] == 0) == (supply.bands[at].high == 0) }
-  prove rules.works_to_end_cuts(old self, served.is_dark, flow)
-  prove rules.uses_the_battery_well(old self, orders, served.is_dark, flow)
-  prove rules.burns_the_cheapest_fuel(old self, flow)
-  prove rules.throttles_only_the_diesel(old self, orders, served.is_dark, flow)
-
-  @charge += flow.stored - flow.drawn
-  fuel = work_machines(edit @machines, flow.outputs)
-  prove every at in 0..unit_count {
-    before = old @machines[at]
-    rules.is_within_limits(before, @machines[at], flow.outputs[at], fuel[at])
-      and rules.is_worn_by_use(before.wear, @machines[at].wear, flow.outputs[at], fuel[at])
-  }
-
-  if @shift is some(shift) { crew.end_shift(shift, edit @machines) }
-  spend_hour(edit @neighborhoods, hour, served.is_dark)
-
-  Report {
-    hour,
-    sky,
-    limit,
-    demands,
-    is_dark: served.is_dark,
-    flow,
-    fuel,
-    failures: failed,
-    shift: @shift,
-  }
-}
-
 // Nothing calls this but the prover. Beside the same hour, from the same island, with no throttle,
 // the diesel burns no more oil, and the wind, the boilers, the cuts and the power to spare are all
 // the same. It says nothing of later hours.
@@ -229,6 +224,9 @@ pub fn throttle_does_no_harm(
   var with_throttle = copy island, without = copy island
   held = with_throttle.run_hour(hour, sky, luck, orders)
   free = without.run_hour(hour, sky, luck, Orders { ..orders, throttle: :off })
+
+  // The claims of `run_hour` are about one call, so these look inside it to show, stage by stage,
+  // that the two hours are alike until the load is shared out.
   prove held.shift == free.shift and held.failures == free.failures by { unfold Island.run_hour }
   prove held.limit == free.limit and held.demands == free.demands by { unfold Island.run_hour }
   prove held.is_dark == free.is_dark by { unfold Island.run_hour }

@@ -3,25 +3,36 @@
 // in it would go unnoticed.
 import ./crew { Shift }
 import ./cuts
-import ./failures { Failure }
+import ./failures { Failure, Luck }
 import ./grid { Flow }
 import ./island { Island, Orders, Report }
 import ./machines { Machine, Unit, unit_count }
 import ./town { place_count }
 
+// `Island.run_hour` claims these of each hour, and `Season` of its whole log. A new rule goes in
+// this list, or in the next if it's about how the load is shared.
 pub spec fn are_kept(before: Island, orders: Orders, report: Report, after: Island) -> Bool {
   opaque
   conserves_energy(before, report, after)
     and keeps_machines_within_limits(before, report, after)
     and cuts_only_as_needed(before, orders, report)
-    and works_to_end_cuts(before, report.is_dark, report.flow)
     and holds_no_machine_back(before, orders, report, after)
-    and uses_the_battery_well(before, orders, report.is_dark, report.flow)
-    and burns_the_cheapest_fuel(before, report.flow)
-    and throttles_only_the_diesel(before, orders, report.is_dark, report.flow)
+    and shares_the_load_well(before, orders, report.is_dark, report.flow)
     and burns_oil_by_output(report.flow.outputs, report.fuel)
     and wears_until_repaired(before, report, after)
     and makes_up_for_blackouts(before, report, after)
+}
+
+pub spec fn shares_the_load_well(
+  before: Island,
+  orders: Orders,
+  is_dark: [Bool; place_count],
+  flow: Flow,
+) -> Bool {
+  works_to_end_cuts(before, is_dark, flow)
+    and uses_the_battery_well(before, orders, is_dark, flow)
+    and burns_the_cheapest_fuel(before, flow)
+    and throttles_only_the_diesel(before, orders, is_dark, flow)
 }
 
 // Energy supplied equals energy used, stored or lost.
@@ -206,6 +217,22 @@ spec fn obeys_orders(before: Machine, orders: Orders, report: Report, after: Mac
     and (report.flow.outputs[Int(unit)] > 0) == (is_fired and warmth == unit.warm_up)
     and after.warmth == (if is_fired { min(warmth + 1, unit.warm_up) } else { 0 })
     and after.is_broken == is_left_broken
+}
+
+// A machine breaks down just when it's running, in service, and rolls badly. This isn't a part of
+// `are_kept`, since the log doesn't keep the dice.
+pub spec fn breaks_only_on_a_bad_roll(
+  before: Island,
+  orders: Orders,
+  luck: Luck,
+  shift: Shift?,
+  failed: [Failure],
+) -> Bool {
+  every at in 0..unit_count {
+    machine = before.machines[at]
+    failures.has_broken_down(failed, machine.unit)
+      == (is_in_service(machine, orders, shift) and failures.is_unlucky(machine, luck[at]))
+  }
 }
 
 // The power that a machine's own failure took away.
