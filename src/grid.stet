@@ -1,5 +1,6 @@
 // Shares an hour's load among the wind, the generators and the battery. Since each step of the
 // game is an hour, a kW of power is also a kWh of energy.
+import arrays
 import ./machines { Band, Unit, unit_count }
 
 pub const battery_capacity = 2400  // kWh
@@ -21,23 +22,26 @@ pub fn Supply.limit(self) -> Size {
   @wind + @bands.sum(band => band.high) + battery_power(@charge)
 }
 
-// The throttle lowers the top of the diesel's band, but never so far that `load` can't be served.
-fn Supply.throttled_bands(self, load: Size, throttle: Throttle) -> [Band; unit_count] {
+// How the machines are to be worked in an hour.
+pub data Controls { is_charging: Bool, throttle: Throttle, has_cuts: Bool }
+
+// The part of its band that a machine may use, if the station is to serve `load`.
+fn Supply.working_band(self, unit: Unit, load: Size, controls: Controls) -> Band {
   proved require load <= @limit()
 
-  :at(wanted) = throttle else return @bands
-  var bands = @bands
-  edit diesel = bands[Int(Unit.diesel)]
-  needed = diesel.high - (@limit() - load)
-  diesel.high = max(wanted, needed).clamp(diesel.low, diesel.high)
-  bands
-}
+  band = @bands[Int(unit)]
 
-// Keeps the boilers from being turned down from the most that they can make.
-fn hold_boilers_flat_out(edit bands: [Band; unit_count]) {
-  for at in 0..unit_count {
-    if Unit.all[at].is_boiler() { bands[at].low = bands[at].high }
+  // In a cut, a boiler makes all she can. Otherwise she'd follow the load down, and be too low to
+  // take anyone back.
+  if unit.is_boiler() and controls.has_cuts { return Band { ..band, low: band.high } }
+
+  // The throttle holds the diesel back, but never so far that the load can't be served.
+  if unit == :diesel and controls.throttle is :at(wanted) {
+    needed = band.high - (@limit() - load)
+    return Band { ..band, high: max(wanted, needed).clamp(band.low, band.high) }
   }
+
+  band
 }
 
 // Where an hour's energy came from and where it went.
@@ -76,7 +80,9 @@ pub spec fn is_throttled(at: Int, output: Int, throttle: Throttle) -> Bool {
   at == Int(Unit.diesel) and throttle is :at(wanted) and output >= wanted
 }
 
-spec fn is_boiler_in_a_cut(at: Int, has_cuts: Bool) -> Bool { has_cuts and at != Int(Unit.diesel) }
+pub spec fn is_boiler_in_a_cut(at: Int, has_cuts: Bool) -> Bool {
+  has_cuts and at != Int(Unit.diesel)
+}
 
 // The diesel only goes over its throttle for the town's sake, once the battery gives all it can.
 pub spec fn keeps_to_throttle(charge: Charge, throttle: Throttle, flow: Flow) -> Bool {
@@ -96,6 +102,9 @@ spec fn is_cheapest_first(bands: [Band; unit_count], outputs: [Size; unit_count]
 
 // What a machine that follows the load makes with no throttle: what's wanted, less the most of the
 // cheaper machines and the least of the dearer ones, as far as its own band allows.
+//
+// `rules.unthrottled_output` is the rule itself, and goes by the machines' ratings, so that a wrong
+// band can't pass. `dispatch` only has the bands, and needs this to claim its part of the rule.
 spec fn share(supply: Supply, load: Int, is_charging: Bool, at: Int) -> Int {
   require 0 <= at < unit_count
 
@@ -134,14 +143,8 @@ fn load_machines(bands: [Band; unit_count], wanted: Int) -> [Size; unit_count] {
 // Serves `load` from the wind, then the generators, and the battery last. A surplus always goes to
 // the battery, but the generators only work harder to fill it while `is_charging`. Beyond its
 // throttle, the diesel comes after the battery. In an hour that `has_cuts`, the boilers make all
-// they can, or they'd follow the load down and be too low to take anyone back.
-pub fn dispatch(
-  supply: Supply,
-  load: Size,
-  is_charging: Bool,
-  throttle: Throttle = :off,
-  has_cuts: Bool = false,
-) -> Flow {
+// they can.
+pub fn dispatch(supply: Supply, load: Size, controls: Controls) -> Flow {
   proved require load <= supply.limit()
   claim is_balanced(result) and result.used == load and result.wind == supply.wind
   claim every at in 0..unit_count {
@@ -157,7 +160,7 @@ pub fn dispatch(
 
   // No fuel or charge is spent on energy that's then dumped, except by the boilers in a cut.
   spec is_turned_down = every at in 0..unit_count {
-    is_boiler_in_a_cut(at, has_cuts) or result.outputs[at] == supply.bands[at].low
+    is_boiler_in_a_cut(at, controls.has_cuts) or result.outputs[at] == supply.bands[at].low
   }
 
   claim if result.dumped > 0 { result.drawn == 0 and is_turned_down }
@@ -166,33 +169,34 @@ pub fn dispatch(
   // charging hour is wasted, and otherwise they don't work to fill it.
   spec taken = result.stored + result.charging_loss
   spec has_room = taken < min(battery_rate, battery_capacity - supply.charge)
-  claim if result.drawn > 0 or (is_charging and has_room) {
+  claim if result.drawn > 0 or (controls.is_charging and has_room) {
     every at in 0..unit_count {
-      result.outputs[at] == supply.bands[at].high or is_throttled(at, result.outputs[at], throttle)
+      result.outputs[at] == supply.bands[at].high
+        or is_throttled(at, result.outputs[at], controls.throttle)
     }
   }
 
-  claim if taken > 0 and not is_charging { is_turned_down }
+  claim if taken > 0 and not controls.is_charging { is_turned_down }
 
   claim result.outputs[Int(Unit.diesel)] == supply.bands[Int(Unit.diesel)].low
-    or keeps_to_throttle(supply.charge, throttle, result)
+    or keeps_to_throttle(supply.charge, controls.throttle, result)
 
-  // The throttle never changes a boiler's output, and only ever lowers the diesel's.
+  // Each machine makes its share, but a boiler in a cut makes all she can, and the throttle may
+  // hold the diesel below its share.
   claim every at in 0..unit_count {
     output = result.outputs[at]
-    unthrottled = if is_boiler_in_a_cut(at, has_cuts) {
+    unthrottled = if is_boiler_in_a_cut(at, controls.has_cuts) {
       supply.bands[at].high
     } else {
-      share(supply, load, is_charging, at)
+      share(supply, load, controls.is_charging, at)
     }
 
-    output == unthrottled or (output < unthrottled and is_throttled(at, output, throttle))
+    output == unthrottled or (output < unthrottled and is_throttled(at, output, controls.throttle))
   }
 
   room = min(battery_rate, battery_capacity - supply.charge)
-  wanted = if is_charging { load + room } else { load }
-  var bands = supply.throttled_bands(load, throttle)
-  if has_cuts { hold_boilers_flat_out(edit bands) }
+  wanted = if controls.is_charging { load + room } else { load }
+  bands = arrays.map(Unit.all, unit => supply.working_band(unit, load, controls))
   outputs = load_machines(bands, wanted - supply.wind)
   made = supply.wind + outputs.sum()
   surplus = max(made - load, 0)

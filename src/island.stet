@@ -2,7 +2,7 @@
 import ./crew { Shift }
 import ./cuts { CutOrder, Cuts }
 import ./failures { Failure, Luck }
-import ./grid { Charge, Flow, Supply, Throttle }
+import ./grid { Charge, Controls, Flow, Supply, Throttle }
 import ./machines { Band, Machine, Unit, unit_count }
 import ./rules
 import ./town { Hour, Neighborhood, is_due_demand, is_hour_spent, place_count }
@@ -151,7 +151,13 @@ fn Island.serve(self, served: Cuts, supply: Supply, orders: Orders) -> Flow {
 
   claim rules.shares_the_load_well(self, orders, served.is_dark, result)
 
-  grid.dispatch(supply, served.load, orders.is_charging, orders.throttle, served.is_dark.has(true))
+  controls = Controls {
+    is_charging: orders.is_charging,
+    throttle: orders.throttle,
+    has_cuts: served.is_dark.has(true),
+  }
+
+  grid.dispatch(supply, served.load, controls)
 }
 
 fn tend_fires(edit machines: [Machine; unit_count], is_lit: [Bool; unit_count]) {
@@ -210,8 +216,8 @@ fn spend_hour(edit town: [Neighborhood; place_count], hour: Hour, is_dark: [Bool
 }
 
 // Nothing calls this but the prover. Beside the same hour, from the same island, with no throttle,
-// the diesel burns no more oil, and the wind, the boilers, the cuts and the power to spare are all
-// the same. It says nothing of later hours.
+// the diesel burns no more oil, and the wind, the boilers, the cuts, the limit and the demands are
+// all the same. It says nothing of later hours.
 pub fn throttle_does_no_harm(
   island: Island,
   hour: Hour,
@@ -236,5 +242,12 @@ pub fn throttle_does_no_harm(
     and held.flow.outputs[Int(Unit.agnes)] == free.flow.outputs[Int(Unit.agnes)]
     and held.flow.outputs[Int(Unit.bertha)] == free.flow.outputs[Int(Unit.bertha)]
     and held.is_dark == free.is_dark
-    and held.spare() == free.spare()
+    and held.limit == free.limit
+    and held.demands == free.demands
+}
+
+// So `throttle_does_no_harm` covers the power to spare too.
+pub proof fn spare_goes_by_limit_and_demands(a: Report, b: Report) {
+  require a.limit == b.limit and a.demands == b.demands
+  claim a.spare() == b.spare()
 }

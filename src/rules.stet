@@ -4,7 +4,7 @@
 import ./crew { Shift }
 import ./cuts
 import ./failures { Failure, Luck }
-import ./grid { Flow }
+import ./grid { Flow, is_boiler_in_a_cut }
 import ./island { Island, Orders, Report }
 import ./machines { Machine, Unit, unit_count }
 import ./town { place_count }
@@ -32,7 +32,7 @@ pub spec fn shares_the_load_well(
   works_to_end_cuts(before, is_dark, flow)
     and uses_the_battery_well(before, orders, is_dark, flow)
     and burns_the_cheapest_fuel(before, flow)
-    and throttles_only_the_diesel(before, orders, is_dark, flow)
+    and gives_each_machine_its_share(before, orders, is_dark, flow)
 }
 
 // Energy supplied equals energy used, stored or lost.
@@ -70,14 +70,14 @@ pub spec fn cuts_only_as_needed(before: Island, orders: Orders, report: Report) 
 // While anyone sits in the dark, no running boiler makes less than she could.
 pub spec fn works_to_end_cuts(before: Island, is_dark: [Bool; place_count], flow: Flow) -> Bool {
   every at in 0..unit_count {
-    if is_boiler_in_a_cut(at, is_dark) {
+    if is_boiler_in_a_cut(at, is_anyone_dark(is_dark)) {
       flow.outputs[at] == utmost(before.machines[at], flow.outputs[at])
     }
   }
 }
 
-spec fn is_boiler_in_a_cut(at: Int, is_dark: [Bool; place_count]) -> Bool {
-  at != Int(Unit.diesel) and any place in 0..place_count { is_dark[place] }
+spec fn is_anyone_dark(is_dark: [Bool; place_count]) -> Bool {
+  any place in 0..place_count { is_dark[place] }
 }
 
 // A cut would be just as needless if a machine stood idle, tripped or was taken apart without
@@ -190,7 +190,9 @@ spec fn charges_as_ordered(
     output = flow.outputs[at]
     is_at_top = output == utmost(machine, output) or grid.is_throttled(at, output, orders.throttle)
     (not wants_more or is_at_top)
-      and (not wants_less or output <= lowest(machine) or is_boiler_in_a_cut(at, is_dark))
+      and (not wants_less
+        or output <= lowest(machine)
+        or is_boiler_in_a_cut(at, is_anyone_dark(is_dark)))
   }
 }
 
@@ -264,6 +266,7 @@ pub spec fn trips_by_the_jolt(
 
 // What a machine that follows the load would make with no throttle: what's wanted, less the most of
 // the cheaper machines and the least of the dearer ones, as far as its own limits allow.
+// `grid.share` says the same of bands, and its comment says why there are two.
 spec fn unthrottled_output(before: Island, is_charging: Bool, flow: Flow, at: Int) -> Int {
   require 0 <= at < unit_count
 
@@ -287,8 +290,10 @@ spec fn unthrottled_output(before: Island, is_charging: Bool, flow: Flow, at: In
   )
 }
 
-// The throttle never changes a boiler's output, and only ever lowers the diesel's.
-pub spec fn throttles_only_the_diesel(
+// This pins the output of each running machine. A boiler in a cut makes all she can, and any other
+// machine follows the load. Only the diesel may make less than that, and then no less than its
+// throttle. So the throttle never changes a boiler's output, and only ever lowers the diesel's.
+pub spec fn gives_each_machine_its_share(
   before: Island,
   orders: Orders,
   is_dark: [Bool; place_count],
@@ -296,7 +301,7 @@ pub spec fn throttles_only_the_diesel(
 ) -> Bool {
   every at in 0..unit_count {
     output = flow.outputs[at]
-    unthrottled = if is_boiler_in_a_cut(at, is_dark) {
+    unthrottled = if is_boiler_in_a_cut(at, is_anyone_dark(is_dark)) {
       utmost(before.machines[at], output)
     } else {
       unthrottled_output(before, orders.is_charging, flow, at)
