@@ -30,22 +30,25 @@ fn daily_risk(machine: Machine) -> Text {
   "{(100.0 * (1.0 - (1.0 - hourly).powi(24))).to_fixed(0)}%"
 }
 
-// Nobody waits for more than the other two machines' repairs, which is less than a day.
-fn booking_text(from: Booking) -> Text {
-  if from < 0 { return "{from + 24} yesterday" }
-  if from < 24 { "{from}" } else { "{from - 24} tomorrow" }
+fn booking_text(booking: Booking) -> Text {
+  match booking {
+    // Nobody waits for more than the other two machines' repairs, which is less than a day.
+    :left_over(hour, _) => "{hour} yesterday"
+    :today(hour) => "{hour}"
+    :tomorrow(hour) => "{hour} tomorrow"
+  }
 }
 
 fn repair_cell(game: Season, machine: Machine) -> Text {
   if game.is_in_repair(machine.unit) { return "under way" }
   job = crew.estimate(machine)
-  booking = if game.plan.repairs[Int(machine.unit)] is some(from) {
-    ", booked at {booking_text(from)}"
+  booked = if game.plan.repairs[Int(machine.unit)] is some(booking) {
+    ", booked at {booking_text(booking)}"
   } else {
     ""
   }
 
-  "{job.hours} h, {job.parts.with_commas()}{booking}"
+  "{job.hours} h, {job.parts.with_commas()}{booked}"
 }
 
 // These four word an order for tomorrow in the way that it's typed.

@@ -1,6 +1,6 @@
 test "the morning after a neglected day" {
   var game = Season(1)
-  game.plan.repairs = [22, none, 23]
+  game.plan.repairs = [:today(22), none, :today(23)]
   game.play()
   expect status(game) == """
     === Day 2 of 14, 00:00. Cash: 39,196 crowns ===
@@ -29,11 +29,11 @@ test "the morning after a neglected day" {
 }
 
 test booking_text {
-  -1 => "23 yesterday"
-  0  => "0"
-  23 => "23"
-  24 => "0 tomorrow"
-  47 => "23 tomorrow"
+  :left_over(23, 1) => "23 yesterday"
+  :today(0)         => "0"
+  :today(23)        => "23"
+  :tomorrow(0)      => "0 tomorrow"
+  :tomorrow(23)     => "23 tomorrow"
 }
 
 test "a sound plan's outlook names its tightest hour" {
@@ -101,7 +101,7 @@ test "the outlook foresees bankruptcy on the morning of it" {
   while game.ending() is none {
     for at, machine in game.island.machines {
       if machine.is_broken and not game.is_in_repair(machine.unit) {
-        game.plan.repairs[at] = game.hour()
+        game.plan.repairs[at] = :today(game.hour())
       }
     }
 

@@ -11,7 +11,7 @@ type Habit = idle | flat_out | boilers_only | careful
 fn do_chores(edit game: Season) {
   for at, machine in game.island.machines {
     is_in_hand = game.island.shift is some(shift) and shift.unit == machine.unit
-    if machine.is_broken and not is_in_hand { game.plan.repairs[at] = game.hour() }
+    if machine.is_broken and not is_in_hand { game.plan.repairs[at] = :today(game.hour()) }
   }
 
   for each in game.island.neighborhoods.sorted_by(each => each.patience / each.place.anger) {
@@ -23,7 +23,7 @@ fn book_overhauls(edit game: Season) {
   if game.hour() > 0 or game.day() >= season.days - 2 { return }
   for at, machine in game.island.machines {
     if machine.wear > 450 and game.plan.repairs.all(hour => hour is none) {
-      game.plan.repairs[at] = if machine.unit == :bertha { 0 } else { 22 }
+      game.plan.repairs[at] = :today(if machine.unit == :bertha { 0 } else { 22 })
     }
   }
 }

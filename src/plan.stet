@@ -11,10 +11,58 @@ pub type Timetable = [Bool; 24]
 pub const all_day: Timetable = [true; 24]
 pub const no_hours: Timetable = [false; 24]
 
-// The hour from which a machine waits for the crew, counted from the start of today. It's negative
-// if that was before today, and 24 or more if it's tomorrow, so that a queue keeps its order past
-// midnight.
-pub type Booking = Int where it < 48
+// The time from which a machine waits for the crew.
+pub type Booking =
+  | left_over(hour: Hour, days_ago: DaysAgo)  // The crew hadn't got to her by midnight.
+  | today(Hour)
+  | tomorrow(Hour)
+
+pub type DaysAgo = Int where it >= 1
+
+pub fn Booking.hour(self) -> Hour {
+  match self {
+    :left_over(hour, _) | :today(hour) | :tomorrow(hour) => hour
+  }
+}
+
+fn Booking.is_due(self, now: Hour) -> Bool {
+  match self {
+    :left_over(_, _) => true
+    :today(hour) => hour <= now
+    :tomorrow(_) => false
+  }
+}
+
+// The crew takes the lowest first.
+fn Booking.turn(self) -> (Int, Int) {
+  match self {
+    :left_over(hour, days_ago) => (-days_ago, hour)
+    :today(hour) => (0, hour)
+    :tomorrow(hour) => (1, hour)
+  }
+}
+
+fn Booking.past_midnight(self) -> Booking {
+  match self {
+    :left_over(hour, days_ago) => :left_over(hour, days_ago + 1)
+    :today(hour) => :left_over(hour, 1)
+    :tomorrow(hour) => :today(hour)
+  }
+}
+
+// The claims put all bookings on one line, as hours from the start of today.
+spec fn Booking.start(self) -> Int {
+  match self {
+    :left_over(hour, days_ago) => hour - 24 * days_ago
+    :today(hour) => hour
+    :tomorrow(hour) => hour + 24
+  }
+}
+
+// A booking stays for the same moment, which is a day further back once midnight has passed.
+pub spec fn Booking.is_kept(self, is_midnight: Bool, after: Booking) -> Bool {
+  if is_midnight { after.start() == @start() - 24 } else { after == self }
+}
 
 // The orders that take effect at midnight. A part that has none follows today's plan.
 pub data Changes {
@@ -45,11 +93,16 @@ pub fn Plan.new() -> Plan {
 }
 
 pub spec fn Plan.is_due(self, at: Int, hour: Int) -> Bool {
-  @repairs.get(at) is some(some(from)) and from <= hour
+  @repairs.get(at) is some(some(booking)) and booking.start() <= hour
 }
 
 pub spec fn Plan.is_booked_before(self, a: Int, b: Int) -> Bool {
-  @repairs.get(b) is some(some(from)) and @is_due(a, from - 1)
+  @repairs.get(b) is some(some(booking)) and @is_due(a, booking.start() - 1)
+}
+
+// The machine is booked, and her hour has come.
+pub fn Plan.is_waiting_for_crew(self, unit: Unit, hour: Hour) -> Bool {
+  @repairs[Int(unit)] is some(booking) and booking.is_due(hour)
 }
 
 // The machine that has waited longest for the crew.
@@ -65,8 +118,8 @@ fn Plan.repair_due(self, hour: Hour) -> Unit? {
   }
 
   Unit.all
-    .filter(unit => @repairs[Int(unit)] is some(from) and from <= hour)
-    .min_by(unit => @repairs[Int(unit)] else panic("only booked machines are left"))
+    .filter(unit => @is_waiting_for_crew(unit, hour))
+    .min_by(unit => (@repairs[Int(unit)] else panic("only booked machines are left")).turn())
 }
 
 pub spec fn Plan.calls_for(self, hour: Hour, orders: Orders) -> Bool {
@@ -92,7 +145,7 @@ pub fn Plan.orders(self, hour: Hour) -> Orders {
 
 // This includes a booking that's left over from yesterday.
 pub fn Plan.is_booked_today(self, unit: Unit) -> Bool {
-  @repairs[Int(unit)] is some(from) and from < 24
+  @repairs[Int(unit)] is some(:left_over(_, _) | :today(_))
 }
 
 pub fn Plan.cancel_repair_tomorrow(edit self, unit: Unit) {
@@ -136,8 +189,8 @@ pub fn Plan.pass_midnight(edit self) {
 
   // A repair that the crew didn't get to is due first thing, and one for the new day at its hour.
   claim every at in 0..unit_count {
-    if old @repairs[at] is some(from) {
-      every hour in 0..24 { @is_due(at, hour) == (from <= 24 + hour) }
+    if old @repairs[at] is some(booking) {
+      every hour in 0..24 { @is_due(at, hour) == (booking.start() <= 24 + hour) }
     } else {
       @repairs[at] is none
     }
@@ -157,6 +210,6 @@ pub fn Plan.pass_midnight(edit self) {
   if @tomorrow.throttle is some(throttle) { @throttle = throttle }
   @tomorrow = Changes {}
   for edit repair in @repairs {
-    if repair is some(from) { repair = from - 24 }
+    if repair is some(booking) { repair = booking.past_midnight() }
   }
 }

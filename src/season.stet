@@ -166,8 +166,8 @@ spec fn is_waiting(plan: Plan, earlier: [Entry], at: Int, hour: Hour) -> Bool {
 // A booking is used up when its repair begins, and is otherwise kept. At midnight it's a day older.
 spec fn keeps_bookings(before: Plan, played: [Entry], is_midnight: Bool, after: Plan) -> Bool {
   every at in 0..unit_count {
-    if before.repairs[at] is some(from) and not played.any(entry => entry.begins_repair(at)) {
-      after.repairs[at] is some(kept) and kept == (if is_midnight { from - 24 } else { from })
+    if before.repairs[at] is some(booking) and not played.any(entry => entry.begins_repair(at)) {
+      after.repairs[at] is some(kept) and booking.is_kept(is_midnight, kept)
     } else {
       after.repairs[at] is none
     }

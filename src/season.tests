@@ -28,7 +28,7 @@ test "play stops at midnight, or just after a breakdown" {
 test "an hour's books" {
   var season = Season(1)
   season.plan.is_lit = [no_hours, all_day, all_day]
-  season.plan.repairs[0] = 0
+  season.plan.repairs[0] = :today(0)
   season.play_hour()
   entry = season.log[0]
   expect entry.books
@@ -83,7 +83,7 @@ fn before_the_last_hour() -> Season {
   var season = flat_out(1)
   for edit day in season.weather { day.actual = [Sky { wind_speed: 150, temperature: 14 }; 24] }
   for _ in 0..14 * 24 - 1 {
-    if season.hour() == 0 { season.plan.repairs[season.day() % 3] = 0 }
+    if season.hour() == 0 { season.plan.repairs[season.day() % 3] = :today(0) }
     season.play_hour()
     set_cash(edit season, 40_000)
     expect season.ending() is none
@@ -112,32 +112,32 @@ fn repairs_begun(season: Season) -> List<(Int, Unit)> {
 
 test "repairs wait their turn, even past midnight, and are done once" {
   var season = flat_out(1)
-  season.plan.repairs = [none, 23, 22]
+  season.plan.repairs = [none, :today(23), :today(22)]
   for _ in 0..72 { season.play_hour() }
   expect repairs_begun(season) == [(22, :diesel), (24, :bertha)]
 }
 
 test "bookings that wait past midnight keep their order, ahead of the new day's" {
   var season = flat_out(1)
-  season.plan.repairs = [21, 23, 22]
+  season.plan.repairs = [:today(21), :today(23), :today(22)]
   for _ in 0..25 { season.play_hour() }
-  season.plan.repairs[0] = 1
+  season.plan.repairs[0] = :today(1)
   for _ in 0..10 { season.play_hour() }
   expect repairs_begun(season) == [(21, :agnes), (25, :diesel), (27, :bertha), (30, :agnes)]
 }
 
 test "a booking for tomorrow waits for its hour and for today's leftovers, and is done once" {
   var season = flat_out(1)
-  season.plan.repairs = [24 + 0, 22, 23]
+  season.plan.repairs = [:tomorrow(0), :today(22), :today(23)]
   for _ in 0..24 { season.play_hour() }
-  season.plan.repairs[1] = 24 + 23
+  season.plan.repairs[1] = :tomorrow(23)
   for _ in 0..72 { season.play_hour() }
   expect repairs_begun(season) == [(22, :bertha), (25, :diesel), (27, :agnes), (71, :bertha)]
 }
 
 test "bookings for the same hour go to the cheapest machine first" {
   var season = flat_out(1)
-  season.plan.repairs = [2, 2, 2]
+  season.plan.repairs = [:today(2), :today(2), :today(2)]
   for _ in 0..12 { season.play_hour() }
   expect repairs_begun(season) == [(2, :agnes), (6, :bertha), (9, :diesel)]
 }
@@ -183,7 +183,7 @@ test "the preview uses the forecast, and the day uses the real weather" (seed: I
 
 test "the preview is exact when the forecast is" {
   var season = flat_out(1)
-  season.plan.repairs[2] = 3
+  season.plan.repairs[2] = :today(3)
   season.weather[0].actual = season.weather[0].forecast
   expected = season.preview()
   season.play()
@@ -201,7 +201,7 @@ test "the preview of a part of a day is exact too" {
 
 test "tomorrow's preview starts where today's ends, and uses tomorrow's forecast" {
   var season = flat_out(1)
-  season.plan.repairs = [22, none, 23]
+  season.plan.repairs = [:today(22), none, :today(23)]
   for _ in 0..each(0, 7, 23) { season.play_hour() }
   tomorrow = season.preview_tomorrow() else panic("today isn't lost")
   expect tomorrow[0].before == season.preview().last()?.after
@@ -217,7 +217,9 @@ fn planned(seed: Int, hours: TwoDays, tomorrow: Changes, repairs: [TwoDays?; 3])
   for _ in 0..hours { season.play_hour() }
   season.plan.tomorrow = tomorrow
   for at, from in repairs {
-    if from is some(hour) { season.plan.repairs[at] = hour }
+    if from is some(hour) {
+      season.plan.repairs[at] = if hour < 24 { :today(hour) } else { :tomorrow(hour - 24) }
+    }
   }
 
   season
@@ -414,7 +416,7 @@ test "every hour of any season keeps the rules" (seed: Int, moves: List<Move>) {
       :charge(hour, is_on) => season.plan.is_charging[hour] = is_on
       :cut_first(place) => season.plan.cut_order = season.plan.cut_order.with_first(place)
       :throttle(throttle) => season.plan.throttle = throttle
-      :repair(unit, hour) => season.plan.repairs[Int(unit)] = hour
+      :repair(unit, hour) => season.plan.repairs[Int(unit)] = :today(hour)
       :go => play_audited(edit season, 17)
     }
   }

@@ -38,7 +38,9 @@ spec fn is_carried_out(order: Order, game: Season, after: Plan) -> Bool {
     :throttle(throttle) => wanted.throttle = throttle
     :repair(unit, hour) => {
       from = hour else game.hour()
-      if from >= game.hour() and not game.is_in_repair(unit) { wanted.repairs[Int(unit)] = from }
+      if from >= game.hour() and not game.is_in_repair(unit) {
+        wanted.repairs[Int(unit)] = :today(from)
+      }
     }
     :cancel_repair(unit) => if not game.is_in_repair(unit) { wanted.repairs[Int(unit)] = none }
     :cut(places) => {
@@ -60,7 +62,7 @@ spec fn is_noted_for_tomorrow(order: Order, game: Season, after: Plan) -> Bool {
     :charge(timetable) => wanted.tomorrow.is_charging = timetable
     :throttle(throttle) => wanted.tomorrow.throttle = throttle
     :repair(unit, hour) => if not game.is_in_repair(unit) and not wanted.is_due(Int(unit), 23) {
-      wanted.repairs[Int(unit)] = 24 + (hour else 0)
+      wanted.repairs[Int(unit)] = :tomorrow(hour else 0)
     }
     :cancel_repair(unit) => if not wanted.is_due(Int(unit), 23) { wanted.repairs[Int(unit)] = none }
     :cut(places) => {
@@ -139,7 +141,7 @@ fn order_today(edit game: Season, order: Order) -> Text {
       game.plan.is_charging = timetable
       with_outlook(game, "Charging hours: {timetable_text(timetable)}.")
     }
-    :repair(unit, hour) => book_repair(edit game, unit, hour else game.hour())
+    :repair(unit, hour) => book_repair(edit game, unit, :today(hour else game.hour()))
     :cancel_repair(unit) => {
       if game.is_in_repair(unit) {
         return "{unit.title} is in pieces, so the crew has to finish."
@@ -171,7 +173,7 @@ fn order_tomorrow(edit game: Season, order: Order) -> Text {
       game.plan.tomorrow.is_charging = timetable
       with_outlook(game, briefing.charging_from_midnight(timetable))
     }
-    :repair(unit, hour) => book_repair(edit game, unit, 24 + (hour else 0))
+    :repair(unit, hour) => book_repair(edit game, unit, :tomorrow(hour else 0))
     :cancel_repair(unit) => {
       game.plan.cancel_repair_tomorrow(unit)
       with_outlook(game, "No repair is booked for {unit.title} tomorrow.")
@@ -190,20 +192,22 @@ fn order_tomorrow(edit game: Season, order: Order) -> Text {
 
 fn with_outlook(game: Season, change: Str) -> Text { "{change}\n{briefing.outlook(game)}" }
 
-fn book_repair(edit game: Season, unit: Unit, from: Booking) -> Text {
+fn book_repair(edit game: Season, unit: Unit, booking: Booking) -> Text {
   if game.is_in_repair(unit) { return "The crew is already at work on {unit.title}." }
-  if from < game.hour() { return "It's already {game.hour().zero_pad(2)}:00." }
-  is_tomorrow = from >= 24
-  if is_tomorrow and game.plan.is_booked_today(unit) {
+  if booking is :today(hour) and hour < game.hour() {
+    return "It's already {game.hour().zero_pad(2)}:00."
+  }
+
+  if booking is :tomorrow(_) and game.plan.is_booked_today(unit) {
     return "{unit.title} is already booked for today."
   }
 
-  game.plan.repairs[Int(unit)] = from
-  day = if is_tomorrow { " tomorrow" } else { "" }
+  game.plan.repairs[Int(unit)] = booking
+  day = if booking is :tomorrow(_) { " tomorrow" } else { "" }
   job = crew.estimate(game.island.machines[Int(unit)])
   with_outlook(
     game,
-    "{unit.title} is booked from {(from % 24).zero_pad(2)}:00{day}: {job.hours} hours, "
+    "{unit.title} is booked from {booking.hour().zero_pad(2)}:00{day}: {job.hours} hours, "
       + "and {job.parts.with_commas()} crowns in parts.",
   )
 }
@@ -232,9 +236,9 @@ fn go(edit game: Season) -> Text {
   if game.ending() is some(ending) { return "{log}\n\n{briefing.verdict(game, ending)}" }
 
   var text = "{log}\n\n{briefing.status(game)}"
-  for at, machine in game.island.machines {
+  for machine in game.island.machines {
     unit = machine.unit
-    is_due = game.plan.repairs[at] is some(hour) and hour <= game.hour()
+    is_due = game.plan.is_waiting_for_crew(unit, game.hour())
     if machine.is_broken and not game.is_in_repair(unit) and not is_due {
       text.add("\n{unit.title} is broken! Type 'repair {unit.name}' to send the crew.")
     }

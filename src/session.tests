@@ -96,7 +96,7 @@ test "a machine that breaks before its overhaul still calls for the crew" {
     _ = respond(edit game, "go")
     if game.island.machines.find_where(machine => machine.is_broken) is some(at) {
       game = before
-      game.plan.repairs[at] = 23
+      game.plan.repairs[at] = :today(23)
       text = respond(edit game, "go").text
     }
   }
