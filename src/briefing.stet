@@ -14,14 +14,17 @@ import ./town { Neighborhood }
 import ./weather { Sky }
 
 fn machine_state(game: Season, machine: Machine) -> Text {
-  if game.is_in_repair(machine.unit) and game.island.shift is some(shift) {
-    return "in repair for {shift.hours_left} h"
+  match machine.condition {
+    :in_repair => {
+      shift = game.island.shift else panic("the crew is at work on her")
+      "in repair for {shift.hours_left} h"
+    }
+    :broken => "BROKEN"
+    :sound if machine.output > 0 => "making {machine.output} kW"
+    :sound if not machine.is_lit => "cold"
+    :sound if machine.is_warm() => "warm"
+    :sound => "warm in {machine.unit.warm_up - machine.warmth} h"
   }
-
-  if machine.is_broken { return "BROKEN" }
-  if machine.output > 0 { return "making {machine.output} kW" }
-  if not machine.is_lit { return "cold" }
-  if machine.is_warm() { "warm" } else { "warm in {machine.unit.warm_up - machine.warmth} h" }
 }
 
 // The chance of a breakdown in 24 hours of running, at today's wear.
@@ -40,7 +43,7 @@ fn booking_text(booking: Booking) -> Text {
 }
 
 fn repair_cell(game: Season, machine: Machine) -> Text {
-  if game.is_in_repair(machine.unit) { return "under way" }
+  if machine.condition == :in_repair { return "under way" }
   job = crew.estimate(machine)
   booked = if game.plan.repairs[Int(machine.unit)] is some(booking) {
     ", booked at {booking_text(booking)}"

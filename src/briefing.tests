@@ -100,9 +100,7 @@ test "the outlook foresees bankruptcy on the morning of it" {
   expect not outlook(game).contains("BANKRUPT")
   while game.ending() is none {
     for at, machine in game.island.machines {
-      if machine.is_broken and not game.is_in_repair(machine.unit) {
-        game.plan.repairs[at] = :today(game.hour())
-      }
+      if machine.condition == :broken { game.plan.repairs[at] = :today(game.hour()) }
     }
 
     last_outlook = outlook(game)

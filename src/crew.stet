@@ -13,7 +13,7 @@ pub table overhaul(unit: Unit) -> Overhaul {
 // A breakdown takes twice as long to mend, and five times the parts.
 pub fn estimate(machine: Machine) -> Overhaul {
   usual = overhaul(machine.unit)
-  if machine.is_broken {
+  if machine.condition == :broken {
     Overhaul { hours: usual.hours * 2, parts: usual.parts * 5 }
   } else {
     usual
@@ -41,7 +41,7 @@ pub spec fn is_next_shift(
 
   unit = due else return next is none
   usual = overhaul(unit)
-  is_broken = machines[Int(unit)].is_broken
+  is_broken = machines[Int(unit)].condition == :broken
   next is some(shift)
     and shift.unit == unit
     and shift.is_first
@@ -59,7 +59,7 @@ pub fn next_shift(previous: Shift?, due: Unit?, edit machines: [Machine; unit_co
   unit = try due
   edit machine = machines[Int(unit)]
   job = estimate(machine)
-  machine.break_down()
+  machine.take_apart()
   Shift { unit, is_first: true, hours_left: job.hours - 1, parts: job.parts }
 }
 

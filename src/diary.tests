@@ -126,7 +126,7 @@ fn Diary.check_hour(edit self, entry: Entry) {
       .filter(unit => @bookings[Int(unit)] is some(from) and from <= @now)
       .min_by(unit => @bookings[Int(unit)] else 0)
     if @last_job is some(unit) {
-      is_broken = entry.before.machines[Int(unit)].is_broken
+      is_broken = entry.before.machines[Int(unit)].condition == :broken
       @crew_free_at = @now + [4, 3, 2][Int(unit)] * (if is_broken { 2 } else { 1 })
       @bookings[Int(unit)] = none
     }

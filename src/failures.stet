@@ -140,7 +140,10 @@ pub spec fn is_chain(failures: [Failure], before: [Machine; unit_count], cushion
 
 // Nothing happens to a machine that the list doesn't tell. One that trips stays lit, and is worn.
 spec fn is_as_listed(failures: [Failure], before: Machine, after: Machine) -> Bool {
-  if has_broken_down(failures, before.unit) { return after.is_broken and after.wear == before.wear }
+  if has_broken_down(failures, before.unit) {
+    return after.condition == :broken and after.wear == before.wear
+  }
+
   if not has_tripped(failures, before.unit) { return after == before }
   before.output > 0
     and after.is_lit

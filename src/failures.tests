@@ -24,7 +24,7 @@ test "neither a new machine nor a cold one breaks down" {
 test "a charged battery cushions a breakdown" {
   var station = busy_station()
   expect strike(edit station, agnes_fails, 600) == [:broke_down(:agnes, 1000)]
-  expect station[0].is_broken and station[1].output == 500
+  expect station[0].condition == :broken and station[1].output == 500
 }
 
 test "one trip sets off another that the breakdown alone would have spared" {
@@ -33,7 +33,7 @@ test "one trip sets off another that the breakdown alone would have spared" {
   expect strike(edit station, agnes_fails, 300)
     == [:broke_down(:agnes, 1000), :tripped(:bertha, 500, 700), :tripped(:diesel, 100, 1200)]
   expect station.all(machine => machine.band().high == 0)
-  expect station[1].is_lit and not station[1].is_broken
+  expect station[1].is_lit and station[1].condition == :sound
 }
 
 test "wear makes a machine easier to trip" {

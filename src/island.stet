@@ -3,7 +3,7 @@ import ./crew { Shift }
 import ./cuts { CutOrder, Cuts }
 import ./failures { Failure, Luck }
 import ./grid { Charge, Controls, Flow, Supply, Throttle }
-import ./machines { Band, Machine, Unit, unit_count }
+import ./machines { Band, Condition, Machine, Unit, unit_count }
 import ./rules
 import ./town { Hour, Neighborhood, is_due_demand, is_hour_spent, place_count }
 import ./weather { Sky }
@@ -26,8 +26,11 @@ pub type Island {
 }
   claim every at in 0..unit_count { Int(@machines[at].unit) == at }
   claim every at in 0..place_count { Int(@neighborhoods[at].place) == at }
-  // A machine stays out of service for as long as the crew has it in pieces.
-  claim if @shift is some(shift) and shift.hours_left > 0 { @machines[Int(shift.unit)].is_broken }
+  // A machine is in repair just while the crew has hours left to work on it.
+  claim every at in 0..unit_count {
+    (@machines[at].condition == :in_repair)
+      == (@shift is some(shift) and Int(shift.unit) == at and shift.hours_left > 0)
+  }
 
 pub fn Island.new() -> Island {
   Island {
@@ -132,11 +135,12 @@ spec fn is_readied(before: Machine, orders: Orders, station: Station, after: Mac
   unit = before.unit
   has_broken_down = failures.has_broken_down(station.failures, unit)
   goes_on = after.is_lit and not failures.has_tripped(station.failures, unit)
+  condition = if has_broken_down { Condition.broken } else { before.condition }
   after.unit == unit
     and after.is_lit == (rules.is_in_service(before, orders, station.shift) and not has_broken_down)
     and after.warmth == (if goes_on { before.warmth } else { 0 })
     and after.output == (if goes_on { before.output } else { 0 })
-    and after.is_broken == (before.is_broken or has_broken_down or station.shift?.unit == unit)
+    and after.condition == (if station.shift?.unit == unit { :in_repair } else { condition })
     and after.wear >= before.wear
     and (after.is_lit or after.wear == before.wear)
 }
@@ -191,7 +195,7 @@ fn work_machines(
   claim every at in 0..unit_count {
     rules.is_within_limits(old machines[at], machines[at], outputs[at], result[at])
       and rules.is_worn_by_use(old machines[at].wear, machines[at].wear, outputs[at], result[at])
-      and machines[at].is_broken == old machines[at].is_broken
+      and machines[at].condition == old machines[at].condition
   }
 
   claim every at in 0..unit_count {

@@ -46,7 +46,7 @@ test "an overhaul stops a machine, and leaves it new and cold" {
   var island = Island()
   first = island.run_hour(0, calm, failures.good_luck, repairing(:agnes))
   expect first.shift == Shift { unit: :agnes, is_first: true, hours_left: 3, parts: 4000 }
-  expect first.flow.outputs[0] == 0
+  expect first.flow.outputs[0] == 0 and island.machines[0].condition == :in_repair
   for hour in 1..4 {
     report = island.run_hour(hour, calm, failures.good_luck, firing(Unit.all))
     expect report.fuel[0] == 0 and report.shift?.parts == 0

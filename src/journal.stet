@@ -50,9 +50,11 @@ fn activity(entry: Entry, unit: Unit) -> Activity {
   output = entry.report.flow.outputs[Int(unit)]
   machine = entry.after.machines[Int(unit)]
   if output > 0 { return :running(output) }
-  if entry.report.shift?.unit == unit { return :in_repair }
-  if machine.is_broken { return :broken }
-  if machine.is_lit { :warming } else { :cold }
+  if machine.is_lit { return :warming }
+  if machine.condition == :broken { return :broken }
+
+  // This goes by the shift, since the last hour of a repair leaves the machine sound.
+  if entry.report.shift?.unit == unit { :in_repair } else { :cold }
 }
 
 fn machine_cell(entry: Entry, unit: Unit) -> Text {

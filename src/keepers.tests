@@ -10,8 +10,7 @@ type Habit = idle | flat_out | boilers_only | careful
 // Mends what has broken, and has the most patient places cut first.
 fn do_chores(edit game: Season) {
   for at, machine in game.island.machines {
-    is_in_hand = game.island.shift is some(shift) and shift.unit == machine.unit
-    if machine.is_broken and not is_in_hand { game.plan.repairs[at] = :today(game.hour()) }
+    if machine.condition == :broken { game.plan.repairs[at] = :today(game.hour()) }
   }
 
   for each in game.island.neighborhoods.sorted_by(each => each.patience / each.place.anger) {

@@ -31,16 +31,19 @@ const wear_per_trip = 40
 // The kW that a machine can make in the coming hour. It can't make less than `low`.
 pub data Band { low: Size = 0, high: Size = 0 } where low <= high
 
+// A machine is broken from a breakdown until the crew starts on her. Then she's in repair.
+pub type Condition = sound | broken | in_repair
+
 pub type Machine {
   pub readonly unit: Unit,
   pub readonly wear: Wear = 0,
-  pub readonly is_broken: Bool = false,  // It has broken down, or the crew has it in pieces.
+  pub readonly condition: Condition = :sound,
   pub readonly is_lit: Bool = false,
   pub readonly warmth: Size = 0,  // Hours that it has been lit without a break, up to its warm-up.
   pub readonly output: Size = 0,  // The kW that it made in the last hour, unless it has gone out.
 }
   claim @warmth <= @unit.warm_up and (@is_lit or @warmth == 0)
-  claim not (@is_broken and @is_lit)
+  claim @condition == :sound or not @is_lit
   claim @output == 0 or (@warmth == @unit.warm_up and @unit.least <= @output <= @unit.most)
 
 pub fn Machine.cold(unit: Unit, wear: Wear = 0) -> Machine { Machine { unit, wear } }
@@ -55,7 +58,7 @@ pub fn Machine.is_warm(self) -> Bool { @warmth == @unit.warm_up }
 fn Machine.wear_by(edit self, amount: Wear) { @wear = min(@wear + amount, worn_out) }
 
 pub fn Machine.light(edit self) {
-  if @is_lit or @is_broken { return }
+  if @is_lit or @condition != :sound { return }
   @is_lit = true
   @wear_by(wear_per_start)
 }
@@ -69,7 +72,12 @@ pub fn Machine.put_out(edit self) {
 
 pub fn Machine.break_down(edit self) {
   @put_out()
-  @is_broken = true
+  @condition = :broken
+}
+
+pub fn Machine.take_apart(edit self) {
+  @put_out()
+  @condition = :in_repair
 }
 
 // The stokers relight a tripped machine at once, but its warmth is lost.

@@ -6,7 +6,7 @@ import ./cuts
 import ./failures { Failure, Luck }
 import ./grid { Flow, is_boiler_in_a_cut }
 import ./island { Island, Orders, Report }
-import ./machines { Machine, Unit, unit_count }
+import ./machines { Condition, Machine, Unit, unit_count }
 import ./town { place_count }
 
 // `Island.run_hour` claims these of each hour, and `Season` of its whole log. A new rule goes in
@@ -198,7 +198,7 @@ spec fn charges_as_ordered(
 
 // A machine begins the hour wanted, whole, and out of the crew's hands.
 pub spec fn is_in_service(before: Machine, orders: Orders, shift: Shift?) -> Bool {
-  orders.is_lit[Int(before.unit)] and not before.is_broken and shift?.unit != before.unit
+  orders.is_lit[Int(before.unit)] and before.condition == :sound and shift?.unit != before.unit
 }
 
 // Whatever becomes of the others, a machine in service burns fuel, warms up and runs once it's
@@ -209,16 +209,18 @@ spec fn obeys_orders(before: Machine, orders: Orders, report: Report, after: Mac
   has_broken_down = failures.has_broken_down(report.failures, unit)
   is_fired = is_in_service(before, orders, report.shift) and not has_broken_down
   warmth = if failures.has_tripped(report.failures, unit) { 0 } else { before.warmth }
-  is_left_broken = if report.shift is some(shift) and shift.unit == unit {
-    shift.hours_left > 0
+  condition: Condition = if report.shift is some(shift) and shift.unit == unit {
+    if shift.hours_left > 0 { :in_repair } else { :sound }
+  } else if has_broken_down {
+    :broken
   } else {
-    before.is_broken or has_broken_down
+    before.condition
   }
 
   (report.fuel[Int(unit)] > 0) == is_fired
     and (report.flow.outputs[Int(unit)] > 0) == (is_fired and warmth == unit.warm_up)
     and after.warmth == (if is_fired { min(warmth + 1, unit.warm_up) } else { 0 })
-    and after.is_broken == is_left_broken
+    and after.condition == condition
 }
 
 // A machine breaks down just when it's running, in service, and rolls badly. This isn't a part of

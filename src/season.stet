@@ -74,7 +74,7 @@ pub fn Season.forecast(self, day: Size) -> [Sky; 24] { @weather[day].forecast }
 pub fn Season.entries(self, day: Size) -> [Entry] { @log[day * 24..].first_items(24) }
 
 pub fn Season.is_in_repair(self, unit: Unit) -> Bool {
-  @island.shift is some(shift) and shift.unit == unit and shift.hours_left > 0
+  @island.machines[Int(unit)].condition == :in_repair
 }
 
 // The two ways to lose, after this many hours.

@@ -329,7 +329,7 @@ fn was_left_to_run(entry: Entry, at: Size) -> Bool {
   })
 
   entry.orders.is_lit[at]
-    and not machine.is_broken
+    and machine.condition == :sound
     and not has_failed
     and entry.report.shift?.unit != machine.unit
 }
@@ -438,14 +438,15 @@ test "each machine breaks down as often as its wear says, and by its own roll" {
   var breakdowns = [0; 3], bad_rolls = [0; 3], shared_hours = 0
   for seed in 0..300 {
     var season = flat_out(seed)
-    while season.day() < days and not season.island.machines.all(each => each.is_broken) {
+    while season.day() < days
+        and not season.island.machines.all(each => each.condition == :broken) {
       before = season.island.machines
       season.play_hour()
       var broken = 0
       for at, machine in before {
         if machine.output == 0 { continue }
         bad_rolls[at] += failures.bad_rolls(machine.wear)
-        if season.island.machines[at].is_broken {
+        if season.island.machines[at].condition == :broken {
           breakdowns[at] += 1
           broken += 1
         }

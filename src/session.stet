@@ -238,8 +238,7 @@ fn go(edit game: Season) -> Text {
   var text = "{log}\n\n{briefing.status(game)}"
   for machine in game.island.machines {
     unit = machine.unit
-    is_due = game.plan.is_waiting_for_crew(unit, game.hour())
-    if machine.is_broken and not game.is_in_repair(unit) and not is_due {
+    if machine.condition == :broken and not game.plan.is_waiting_for_crew(unit, game.hour()) {
       text.add("\n{unit.title} is broken! Type 'repair {unit.name}' to send the crew.")
     }
   }

@@ -94,7 +94,7 @@ test "a machine that breaks before its overhaul still calls for the crew" {
   while game.hour() == 0 {
     before = copy game
     _ = respond(edit game, "go")
-    if game.island.machines.find_where(machine => machine.is_broken) is some(at) {
+    if game.island.machines.find_where(machine => machine.condition == :broken) is some(at) {
       game = before
       game.plan.repairs[at] = :today(23)
       text = respond(edit game, "go").text
@@ -109,7 +109,8 @@ fn stopped_game() -> (Season, Unit) {
   var game = Season(1)
   game.plan.is_lit[1] = plan.all_day
   while game.hour() == 0 { game.play() }
-  broken = game.island.machines.first_where(each => each.is_broken) else panic("one has broken")
+  broken =
+    game.island.machines.first_where(each => each.condition == :broken) else panic("one has broken")
   (game, broken.unit)
 }
 
@@ -194,7 +195,7 @@ test "the last reply gives the verdict that the game came to" {
     for unit in units { _ = respond(edit game, "fire {unit} all") }
     while not reply.is_last {
       for machine in copy game.island.machines {
-        if machine.is_broken { _ = respond(edit game, "repair {machine.unit.name}") }
+        if machine.condition == :broken { _ = respond(edit game, "repair {machine.unit.name}") }
       }
 
       reply = respond(edit game, "go")
