@@ -1,3 +1,5 @@
+import ./fixtures { all_fired }
+
 test "the morning after a neglected day" {
   var game = Season(1)
   game.plan.repairs = [:today(22), none, :today(23)]
@@ -37,8 +39,7 @@ test booking_text {
 }
 
 test "a sound plan's outlook names its tightest hour" {
-  var game = Season(1)
-  game.plan.is_lit = [plan.all_day; 3]
+  var game = all_fired(1)
   expect outlook(game).starts_with("If the forecast holds: no cuts, ")
   expect outlook(game).contains(" kW to spare at 00:00; ")
 }
@@ -95,8 +96,7 @@ test "each ending has its verdict" {
 }
 
 test "the outlook foresees bankruptcy on the morning of it" {
-  var game = Season(1), last_outlook = ""
-  game.plan.is_lit = [plan.all_day; 3]
+  var game = all_fired(1), last_outlook = ""
   expect not outlook(game).contains("BANKRUPT")
   while game.ending() is none {
     for at, machine in game.island.machines {
@@ -125,8 +125,7 @@ test "each state of a machine is shown" {
 }
 
 test "the verdict sums up the season" {
-  var game = Season(1)
-  game.plan.is_lit = [plan.all_day; 3]
+  var game = all_fired(1)
   game.play()
   expect verdict(game, :ship_came).ends_with(
     "Cuts in 0 of 24 hours. Average patience: 62. Cash: {game.cash.with_commas()} crowns."

@@ -1,9 +1,4 @@
-// Returns a machine that has worked its way up to `output`.
-fn running(unit: Unit, output: Size) -> Machine {
-  var machine = Machine.hot(unit, 200)
-  while machine.output < output { _ = machine.work(min(machine.band().high, output)) }
-  machine
-}
+import ./fixtures { running }
 
 fn busy_station() -> [Machine; unit_count] {
   [running(:agnes, 1000), running(:bertha, 500), running(:diesel, 300)]

@@ -1,17 +1,13 @@
 import ./books { Books }
-import ./cuts { CutOrder }
 import ./failures { Luck, good_luck }
+import ./fixtures { firing }
 import ./island { Island, Orders }
 import ./player
 import ./town { Hour }
 
-const calm = Sky { wind_speed: 0, temperature: 4 }
+const cold_calm = Sky { wind_speed: 0, temperature: 4 }
 const breezy = Sky { wind_speed: 150, temperature: 4 }
 const gale = Sky { wind_speed: 250, temperature: 4 }
-
-fn firing(is_lit: [Bool; 3], repair: Unit? = none) -> Orders {
-  Orders { is_lit, is_charging: false, cut_order: CutOrder.standard(), repair }
-}
 
 fn played(script: [(Sky, Luck, Orders)]) -> List<Entry> {
   var island = Island(), entries = List<Entry>()
@@ -26,15 +22,15 @@ fn played(script: [(Sky, Luck, Orders)]) -> List<Entry> {
 
 fn bad_night() -> List<Entry> {
   played([
-    (calm, good_luck, firing([true, false, true])),
-    (calm, good_luck, firing([true, false, true])),
-    (calm, good_luck, firing([true, false, true])),
-    (calm, good_luck, firing([true, false, false])),
-    (calm, good_luck, firing([true, true, true])),
-    (calm, good_luck, firing([true, true, true])),
-    (gale, [0, 99_999, 99_999], firing([true, true, true])),
-    (breezy, good_luck, firing([true, true, true], :agnes)),
-    (breezy, good_luck, firing([true, true, true])),
+    (cold_calm, good_luck, firing([:agnes, :diesel])),
+    (cold_calm, good_luck, firing([:agnes, :diesel])),
+    (cold_calm, good_luck, firing([:agnes, :diesel])),
+    (cold_calm, good_luck, firing([:agnes])),
+    (cold_calm, good_luck, firing(Unit.all)),
+    (cold_calm, good_luck, firing(Unit.all)),
+    (gale, [0, 99_999, 99_999], firing(Unit.all)),
+    (breezy, good_luck, firing(Unit.all, repair: :agnes)),
+    (breezy, good_luck, firing(Unit.all)),
   ])
 }
 
@@ -70,34 +66,37 @@ test "the totals add up the hours" {
 }
 
 test "an outage's causes are given again only when they change" {
-  entries = played(List.filled(4, (calm, good_luck, firing([false, false, false]))))
+  entries = played(List.filled(4, (cold_calm, good_luck, firing([]))))
   text = hours(entries, [breezy; 24]).join("\n")
   expect text.count("CUT") == 4 and text.count("Why: there's less wind than forecast") == 3
 }
 
 test "an outage is blamed on just what held the supply down" {
   bitter = Sky { wind_speed: 0, temperature: -40 }
-  entries = played(List.filled(6, (bitter, good_luck, firing([true, true, true]))))
+  entries = played(List.filled(6, (bitter, good_luck, firing(Unit.all))))
   expect shortage_causes(entries[0], bitter)
     == ["Agnes is still building up steam", "Bertha is warming up", "Diesel is warming up"]
 
   // She rises from 970 kW to 1,070, and then stays there.
-  expect shortage_causes(bad_night()[3], calm).has("Agnes is still building up steam")
-  expect not shortage_causes(bad_night()[4], calm).has("Agnes is still building up steam")
+  expect shortage_causes(bad_night()[3], cold_calm).has("Agnes is still building up steam")
+  expect not shortage_causes(bad_night()[4], cold_calm).has("Agnes is still building up steam")
 }
 
+// A boiler can't idle or be turned down in a cut, where she makes all she can. So this takes an
+// hour with no cut, for which the log gives no causes, and asks what they would have been.
 test "a boiler that idles or is turned down isn't building up steam" {
   game = player.after(25, ["fire bertha 2-22", "go", "go"])
   seven = game.entries(1)[7]
+  expect not seven.report.has_cuts()
   for at in 0..2 {
     expect 0 < seven.report.flow.outputs[at] <= seven.before.machines[at].output
   }
 
-  expect not shortage_causes(seven, calm).any(cause => cause.contains("building up steam"))
+  expect not shortage_causes(seven, cold_calm).any(cause => cause.contains("building up steam"))
 }
 
 // The first hour of a station whose fires are all out.
-fn unfired(sky: Sky) -> Entry { played([(sky, good_luck, firing([false, false, false]))])[0] }
+fn unfired(sky: Sky) -> Entry { played([(sky, good_luck, firing([]))])[0] }
 
 // Each part of the sky is put back to its forecast in turn, to see whether it made things worse.
 test "an outage is blamed on each way in which the weather was worse than forecast" (
@@ -123,9 +122,9 @@ test "an outage is blamed on each way in which the weather was worse than foreca
 
 test "an outage is explained even when nothing has gone wrong" {
   mild = Sky { wind_speed: 150, temperature: 14 }
-  var script = List.filled(13, (mild, good_luck, firing([true, true, true])))
+  var script = List.filled(13, (mild, good_luck, firing(Unit.all)))
   for temperature in [-5, -15, -15, -40] {
-    script.push((Sky { wind_speed: 0, temperature }, good_luck, firing([true, true, true])))
+    script.push((Sky { wind_speed: 0, temperature }, good_luck, firing(Unit.all)))
   }
 
   entry = played(script)[16]
@@ -136,8 +135,8 @@ test "an outage is explained even when nothing has gone wrong" {
 
 test "the log says when a repair begins and when it ends" {
   entries = played([
-    (breezy, good_luck, firing([true, false, false], :diesel)),
-    (breezy, good_luck, firing([true, false, false])),
+    (breezy, good_luck, firing([:agnes], repair: :diesel)),
+    (breezy, good_luck, firing([:agnes])),
   ])
   expect event_notes(entries[0]) == ["The crew starts on Diesel. Parts cost 2,000."]
   expect event_notes(entries[1]) == ["Diesel is as good as new, and cold."]
@@ -172,7 +171,7 @@ test "the log says that a boiler is building up steam just when she rose, and is
   while game.ending() is none { game.play() }
 
   var previous = [450, 0]
-  for at, why in causes_read(hours(game.log, [calm; 24])) {
+  for at, why in causes_read(hours(game.log, [cold_calm; 24])) {
     report = game.log[at].report
     expect not why.contains("Diesel is still building up steam")
     for boiler, (title, most) in [("Agnes", 1200), ("Bertha", 750)] {

@@ -1,5 +1,6 @@
 // These tests run the real main on a simulated machine.
 import server/scenarios { becomes_true, run_command, start_command }
+import ./player
 
 fn with_game(scene: fn()) { scenarios.run(main, autostart: false, scene) }
 
@@ -197,12 +198,8 @@ test "a game is lost to debt, after two mornings' warning" with scenarios {
 
 test "a game is won, and its last day has no tomorrow" with scenarios {
   with_game(() => {
-    script = """
-      fire bertha all; charge all; go; go; go; repair agnes 22; fire diesel 21-8; go; go
-      fire diesel off; repair bertha 23; go; go; go; go; repair agnes 22; fire diesel 21-8; go; go
-      fire diesel 15-22; go; go; tomorrow plan; tomorrow throttle 200; tomorrow off; go
-      """
-    text = transcript(12, script.replace("; ", "\n"))
+    last_days = "go\ntomorrow plan\ntomorrow throttle 200\ntomorrow off\ngo\n"
+    text = transcript(12, "{player.until_day_13}\n{last_days}")
     expect text.contains("""
       If the forecast holds: no cuts, 218 kW to spare at 13:00; +5,490 crowns.
 

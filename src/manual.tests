@@ -40,4 +40,4 @@ test "the help explains planning tomorrow, and fits a terminal" {
   expect help.lines().all(line => line.char_count() <= 80)
 }
 
-expect help.contains("throttle KW")
+test "the help lists the throttle" { expect help.contains("throttle KW") }

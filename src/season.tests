@@ -1,18 +1,13 @@
+import ./fixtures { all_fired }
 import ./grid { Throttle }
 import ./plan { Changes, all_day, no_hours }
-
-fn flat_out(seed: Int) -> Season {
-  var season = Season(seed)
-  season.plan.is_lit = [all_day; 3]
-  season
-}
 
 fn finish(edit season: Season) {
   while season.ending() is none { season.play() }
 }
 
 test "play stops at midnight, or just after a breakdown" {
-  var season = flat_out(each(0..10))
+  var season = all_fired(each(0..10))
   while season.ending() is none {
     start = season.log.size
     season.play()
@@ -61,7 +56,7 @@ fn set_cash(edit season: Season, cash: Int) {
 }
 
 test "debt only ends the game at midnight" {
-  var season = flat_out(1)
+  var season = all_fired(1)
   season.play_hour()
   set_cash(edit season, -1_000_000)
   expect season.ending() is none
@@ -70,7 +65,7 @@ test "debt only ends the game at midnight" {
 }
 
 test "an empty cash box at midnight isn't debt, but a crown less is" {
-  var season = flat_out(1)
+  var season = all_fired(1)
   season.play()
   set_cash(edit season, 0)
   expect season.log.size == 24 and season.ending() is none
@@ -80,7 +75,7 @@ test "an empty cash box at midnight isn't debt, but a crown less is" {
 
 // Returns a mild and windy season, kept with money to spare, that has one hour left to play.
 fn before_the_last_hour() -> Season {
-  var season = flat_out(1)
+  var season = all_fired(1)
   for edit day in season.weather { day.actual = [Sky { wind_speed: 150, temperature: 14 }; 24] }
   for _ in 0..14 * 24 - 1 {
     if season.hour() == 0 { season.plan.repairs[season.day() % 3] = :today(0) }
@@ -111,14 +106,14 @@ fn repairs_begun(season: Season) -> List<(Int, Unit)> {
 }
 
 test "repairs wait their turn, even past midnight, and are done once" {
-  var season = flat_out(1)
+  var season = all_fired(1)
   season.plan.repairs = [none, :today(23), :today(22)]
   for _ in 0..72 { season.play_hour() }
   expect repairs_begun(season) == [(22, :diesel), (24, :bertha)]
 }
 
 test "bookings that wait past midnight keep their order, ahead of the new day's" {
-  var season = flat_out(1)
+  var season = all_fired(1)
   season.plan.repairs = [:today(21), :today(23), :today(22)]
   for _ in 0..25 { season.play_hour() }
   season.plan.repairs[0] = :today(1)
@@ -127,7 +122,7 @@ test "bookings that wait past midnight keep their order, ahead of the new day's"
 }
 
 test "a booking for tomorrow waits for its hour and for today's leftovers, and is done once" {
-  var season = flat_out(1)
+  var season = all_fired(1)
   season.plan.repairs = [:tomorrow(0), :today(22), :today(23)]
   for _ in 0..24 { season.play_hour() }
   season.plan.repairs[1] = :tomorrow(23)
@@ -136,14 +131,14 @@ test "a booking for tomorrow waits for its hour and for today's leftovers, and i
 }
 
 test "bookings for the same hour go to the cheapest machine first" {
-  var season = flat_out(1)
+  var season = all_fired(1)
   season.plan.repairs = [:today(2), :today(2), :today(2)]
   for _ in 0..12 { season.play_hour() }
   expect repairs_begun(season) == [(2, :agnes), (6, :bertha), (9, :diesel)]
 }
 
 test "an order for tomorrow begins at midnight, and then stands from day to day" {
-  var season = flat_out(1)
+  var season = all_fired(1)
   season.plan.tomorrow.is_lit[2] = no_hours
   season.plan.tomorrow.is_charging = all_day
   season.plan.tomorrow.cut_order = season.plan.cut_order.with_first(:harbor)
@@ -155,7 +150,7 @@ test "an order for tomorrow begins at midnight, and then stands from day to day"
 }
 
 test "an order for tomorrow is used up at midnight, so it doesn't undo a later one" {
-  var season = flat_out(1)
+  var season = all_fired(1)
   season.plan.tomorrow.is_charging = all_day
   for _ in 0..24 { season.play_hour() }
   season.plan.is_charging = no_hours
@@ -164,7 +159,7 @@ test "an order for tomorrow is used up at midnight, so it doesn't undo a later o
 }
 
 test "the throttle begins off, stands from day to day, and can be changed from midnight" {
-  var season = flat_out(1)
+  var season = all_fired(1)
   season.plan.tomorrow.throttle = :at(200)
   for _ in 0..48 { season.play_hour() }
   season.plan.tomorrow.throttle = :off
@@ -175,14 +170,14 @@ test "the throttle begins off, stands from day to day, and can be changed from m
 }
 
 test "the preview uses the forecast, and the day uses the real weather" (seed: Int) {
-  var season = flat_out(seed)
+  var season = all_fired(seed)
   expect season.preview().map(entry => entry.report.sky) == season.forecast(0)
   season.play()
   for hour, entry in season.log { expect entry.report.sky == season.weather[0].actual[hour] }
 }
 
 test "the preview is exact when the forecast is" {
-  var season = flat_out(1)
+  var season = all_fired(1)
   season.plan.repairs[2] = :today(3)
   season.weather[0].actual = season.weather[0].forecast
   expected = season.preview()
@@ -191,7 +186,7 @@ test "the preview is exact when the forecast is" {
 }
 
 test "the preview of a part of a day is exact too" {
-  var season = flat_out(1)
+  var season = all_fired(1)
   season.weather[1].actual = season.weather[1].forecast
   for _ in 0..24 + 7 { season.play_hour() }
   expected = season.preview()
@@ -200,7 +195,7 @@ test "the preview of a part of a day is exact too" {
 }
 
 test "tomorrow's preview starts where today's ends, and uses tomorrow's forecast" {
-  var season = flat_out(1)
+  var season = all_fired(1)
   season.plan.repairs = [:today(22), none, :today(23)]
   for _ in 0..each(0, 7, 23) { season.play_hour() }
   tomorrow = season.preview_tomorrow() else panic("today isn't lost")
@@ -213,7 +208,7 @@ type TwoDays = Int where 0 <= it < 48
 
 // Returns a season that's this many hours old, with these orders waiting.
 fn planned(seed: Int, hours: TwoDays, tomorrow: Changes, repairs: [TwoDays?; 3]) -> Season {
-  var season = flat_out(seed)
+  var season = all_fired(seed)
   for _ in 0..hours { season.play_hour() }
   season.plan.tomorrow = tomorrow
   for at, from in repairs {
@@ -268,7 +263,7 @@ test "the previews give away neither the real weather nor the luck" (
 }
 
 test "there's a tomorrow after an empty cash box, but not after debt" {
-  var season = flat_out(1)
+  var season = all_fired(1)
   season.play_hour()
   profit = season.preview().sum(entry => entry.books.profit())
   set_cash(edit season, -profit)
@@ -300,7 +295,7 @@ test "there's no tomorrow on the last day" {
 }
 
 test "a seed's luck doesn't depend on the plan" (seed: Int) {
-  var busy = flat_out(seed), idle = Season(seed)
+  var busy = all_fired(seed), idle = Season(seed)
   idle.plan.is_lit = [no_hours; 3]
   for _ in 0..48 {
     busy.play_hour()
@@ -407,7 +402,7 @@ fn play_audited(edit season: Season, hours: Size) {
 
 // This plays on after a game is lost, to reach worn machines and very hungry neighborhoods.
 test "every hour of any season keeps the rules" (seed: Int, moves: List<Move>) {
-  var season = flat_out(seed)
+  var season = all_fired(seed)
   for move in moves {
     match move {
       :fire(unit, a, b, is_on) => for hour in min(a, b)..=max(a, b) {
@@ -437,7 +432,7 @@ test "a season that leans on a throttled diesel keeps the rules" {
 test "each machine breaks down as often as its wear says, and by its own roll" {
   var breakdowns = [0; 3], bad_rolls = [0; 3], shared_hours = 0
   for seed in 0..300 {
-    var season = flat_out(seed)
+    var season = all_fired(seed)
     while season.day() < days
         and not season.island.machines.all(each => each.condition == :broken) {
       before = season.island.machines

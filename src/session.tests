@@ -1,6 +1,4 @@
-import ./plan { Timetable }
-
-fn first_line(edit game: Season, line: Str) -> Text { respond(edit game, line).text.lines()[0] }
+import ./player { after, first_line, hours_shown, say }
 
 test "each change to the plan is confirmed, and reaches the station" {
   var game = Season(1)
@@ -10,7 +8,7 @@ test "each change to the plan is confirmed, and reaches the station" {
   expect first_line(edit game, "repair d 9")
     == "Diesel is booked from 09:00: 2 hours, and 2,000 crowns in parts."
 
-  _ = respond(edit game, "go")
+  _ = say(edit game, "go")
   expect game.log.find_where(entry => entry.report.flow.outputs[1] > 0) == 5
   expect game.log[22].report.fuel[1] == 0
   expect game.log[2].report.flow.stored > 0
@@ -19,45 +17,40 @@ test "each change to the plan is confirmed, and reaches the station" {
 }
 
 test "a second cut keeps the order that the first one gave the others" {
-  var game = Season(1)
-  _ = respond(edit game, "cut t h c")
+  var game = after(1, ["cut t h c"])
   expect first_line(edit game, "cut f") == "Cut order: Farms, Terraces, Harbor, Clinic, Market."
 }
 
 test "a repair can be canceled until it begins" {
-  var game = Season(1)
-  _ = respond(edit game, "repair d")
+  var game = after(1, ["repair d"])
   expect first_line(edit game, "repair d off") == "No repair is booked for Diesel."
-  _ = respond(edit game, "repair b 23")
-  _ = respond(edit game, "go")
+  for line in ["repair b 23", "go"] { _ = say(edit game, line) }
   expect game.log.sum(entry => entry.books.parts) == 3000
   expect first_line(edit game, "repair b off") == "Bertha is in pieces, so the crew has to finish."
   expect first_line(edit game, "repair b") == "The crew is already at work on Bertha."
 }
 
 test "a breakdown stops the day, so that the player can send the crew" {
-  var game = Season(1), text = ""
-  _ = respond(edit game, "fire b all")
-  while game.hour() == 0 { text = respond(edit game, "go").text }
+  var game = after(1, ["fire b all"]), text = ""
+  while game.hour() == 0 { text = say(edit game, "go") }
   expect text.contains("BROKE DOWN") and text.ends_with("' to send the crew.")
   expect first_line(edit game, "repair a 0") == "It's already {game.hour().zero_pad(2)}:00."
 
   hour = game.hour()
-  expect respond(edit game, "go").text.lines()[2].starts_with(hour.zero_pad(2))
+  expect say(edit game, "go").lines()[2].starts_with(hour.zero_pad(2))
 }
 
 test "only days that have begun are in the log" {
   var game = Season(1)
   expect first_line(edit game, "log") == "The log is empty. Type 'go' to run the first day."
-  shown = respond(edit game, "go").text
-  expect shown.starts_with(respond(edit game, each("log", "log 1")).text)
+  shown = say(edit game, "go")
+  expect shown.starts_with(say(edit game, each("log", "log 1")))
   expect first_line(edit game, each("log 0", "log 2", "log -9223372036854775808"))
     == "The log runs from day 1 to day 1."
 }
 
 test "any command can be given at any point in a season" (seed: Int, script: List<Command>) {
-  var game = Season(seed)
-  game.plan.is_lit[1] = plan.all_day
+  var game = after(seed, ["fire bertha all"])
   for command in script {
     expect not obey(edit game, command).is_blank()
     if game.ending() is none { _ = obey(edit game, :go) }
@@ -85,19 +78,18 @@ test "no orders for tomorrow change anything before midnight" (
 
 test "any line gets a reply" (line: Text) {
   var game = Season(1)
-  expect not respond(edit game, line).text.is_blank()
+  expect not say(edit game, line).is_blank()
 }
 
 test "a machine that breaks before its overhaul still calls for the crew" {
-  var game = Season(1), text = ""
-  _ = respond(edit game, "fire b all")
+  var game = after(1, ["fire b all"]), text = ""
   while game.hour() == 0 {
     before = copy game
-    _ = respond(edit game, "go")
+    _ = say(edit game, "go")
     if game.island.machines.find_where(machine => machine.condition == :broken) is some(at) {
       game = before
       game.plan.repairs[at] = :today(23)
-      text = respond(edit game, "go").text
+      text = say(edit game, "go")
     }
   }
 
@@ -106,8 +98,7 @@ test "a machine that breaks before its overhaul still calls for the crew" {
 
 // Returns a game that a breakdown has stopped partway through a day, and the broken machine.
 fn stopped_game() -> (Season, Unit) {
-  var game = Season(1)
-  game.plan.is_lit[1] = plan.all_day
+  var game = after(1, ["fire bertha all"])
   while game.hour() == 0 { game.play() }
   broken =
     game.island.machines.first_where(each => each.condition == :broken) else panic("one has broken")
@@ -117,10 +108,8 @@ fn stopped_game() -> (Season, Unit) {
 test "a stopped day goes on under the new plan, and the crew can be sent at once" {
   var (game, unit) = stopped_game()
   at = game.log.size
-  _ = respond(edit game, each("repair {unit.name}", "repair {unit.name} {game.hour()}"))
-  _ = respond(edit game, "fire diesel all")
-  _ = respond(edit game, "cut harbor")
-  _ = respond(edit game, "go")
+  _ = say(edit game, each("repair {unit.name}", "repair {unit.name} {game.hour()}"))
+  for line in ["fire diesel all", "cut harbor", "go"] { _ = say(edit game, line) }
   entry = game.log[at]
   expect entry.report.shift?.unit == unit and entry.report.fuel[2] > 0
   expect entry.orders.cut_order.places[0] == :harbor
@@ -140,18 +129,13 @@ test "an earlier day's log has just that day" {
   expect game.day() > 1 and hours_shown(edit game, "log 1") == List.filled_by(24, hour => hour)
 }
 
-fn hours_shown(edit game: Season, line: Str) -> List<Int> {
-  respond(edit game, line).text.lines().filter_map(row => row.first_bytes(2).to_int())
-}
-
 test "a repair can't be canceled before its last hour, and can be booked again after it" {
   for (start, reply) in [
     (23, "Diesel is in pieces, so the crew has to finish."),
     (22, "No repair is booked for Diesel."),
   ] {
-    var game = Season(1)
-    _ = respond(edit game, "repair d {start}")
-    expect not respond(edit game, "go").text.contains("is broken!")
+    var game = after(1, ["repair d {start}"])
+    expect not say(edit game, "go").contains("is broken!")
     expect first_line(edit game, "repair d off") == reply
     expect first_line(edit game, "repair d").starts_with("Diesel is booked") == (start == 22)
   }
@@ -182,20 +166,19 @@ test "looking around, or a mistake, leaves the game just as it was" {
 
 test "a cut that the preview didn't foresee is blamed on the cold that caused it" {
   var game = Season(227)
-  expect respond(edit game, "charge all").text.contains("no cuts")
-  expect respond(edit game, "go").text.contains("Why: it's colder than forecast; Bertha isn't lit;")
+  expect say(edit game, "charge all").contains("no cuts")
+  expect say(edit game, "go").contains("Why: it's colder than forecast; Bertha isn't lit;")
 }
 
 test "the last reply gives the verdict that the game came to" {
-  for (units, verdict) in [
-    (["agnes"], "ran out of patience"),
-    (["agnes", "bertha", "diesel"], "The cash box is empty"),
+  for (lines, verdict) in [
+    (["fire agnes all"], "ran out of patience"),
+    (["fire agnes all", "fire bertha all", "fire diesel all"], "The cash box is empty"),
   ] {
-    var game = Season(1), reply = Reply { text: "" }
-    for unit in units { _ = respond(edit game, "fire {unit} all") }
+    var game = after(1, lines), reply = Reply { text: "" }
     while not reply.is_last {
       for machine in copy game.island.machines {
-        if machine.condition == :broken { _ = respond(edit game, "repair {machine.unit.name}") }
+        if machine.condition == :broken { _ = say(edit game, "repair {machine.unit.name}") }
       }
 
       reply = respond(edit game, "go")
@@ -209,7 +192,7 @@ test "a preview never blames its own forecast, on any day" (seed: Int) {
   var game = Season(seed)
   while game.ending() is none {
     for line in ["plan", "tomorrow plan"] {
-      expect not respond(edit game, line).text.words().list().join(" ").contains("than forecast")
+      expect not say(edit game, line).words().list().join(" ").contains("than forecast")
     }
 
     game.play()

@@ -1,16 +1,6 @@
 // Planning tomorrow, as a player meets it: lines are typed, and the replies are read.
-import ./player { after, say }
+import ./player { after, first_line, hours_shown, say, until_day_13 }
 import ./season { Season }
-
-// The season that test/run.sh wins, on the morning of day 13.
-fn day_13() -> Season {
-  script = """
-    fire bertha all; charge all; go; go; go; repair agnes 22; fire diesel 21-8; go; go;
-    fire diesel off; repair bertha 23; go; go; go; go; repair agnes 22; fire diesel 21-8; go; go;
-    fire diesel 15-22; go
-    """
-  after(12, script.split(';').list())
-}
 
 test "cuts that follow a late repair are seen the day before" {
   var game = after(9, ["fire bertha 2-22", "charge all"])
@@ -24,8 +14,7 @@ test "cuts that follow a late repair are seen the day before" {
 test "tomorrow's plan has all 24 hours, even after the one that would lose the game" {
   var game = Season(25)
   expect say(edit game, "status").ends_with("OUT OF PATIENCE at 03:00 tomorrow.")
-  expect say(edit game, "tomorrow plan").lines().filter_map(line => line.first_bytes(2).to_int())
-    == List.filled_by(24, hour => hour)
+  expect hours_shown(edit game, "tomorrow plan") == List.filled_by(24, hour => hour)
 }
 
 test "tomorrow's plan has a title, a row for each hour and the totals" {
@@ -50,7 +39,7 @@ test "there's no plan for tomorrow if today is lost" {
 }
 
 test "day 13 looks ahead to day 14, which has no tomorrow" {
-  var game = day_13()
+  var game = after(12, until_day_13.lines())
   expect say(edit game, "tomorrow plan")
     .starts_with("--- The plan, by the forecast, for day 14 ---")
   expect not say(edit game, "go").contains("Tomorrow")
@@ -81,8 +70,6 @@ test "orders for tomorrow mend the cuts that a late repair would cause" {
   expect say(edit game, "tomorrow plan")
     .contains("\n05   2  1560 1560   511  121 warmup    750    600  -89  1775    -  740 188   62\n")
 }
-
-fn first_line(edit game: Season, line: Str) -> Text { say(edit game, line).lines()[0] }
 
 test "tomorrow follows today, except in the parts that have an order" {
   var game = after(1, ["fire bertha 2-22"])
