@@ -1,6 +1,17 @@
 import ./fixtures { all_fired }
-import ./grid { Throttle }
 import ./plan { Changes, all_day, no_hours }
+
+// Plays on through midnights and breakdowns, and even past the end of the game.
+pub fn play_hours(edit season: Season, hours: Size) {
+  for _ in 0..hours { season.play_hour() }
+}
+
+// The rolls that the next hour will have.
+pub fn next_luck(season: Season) -> Luck {
+  var dice = copy season.dice, luck = failures.good_luck
+  for edit roll in luck { roll = dice.below(failures.roll_count) }
+  luck
+}
 
 fn finish(edit season: Season) {
   while season.ending() is none { season.play() }
@@ -96,79 +107,6 @@ test "the ship comes at the last midnight, but debt then is still a loss" {
   expect season.ending() == :bankrupt
 }
 
-fn repairs_begun(season: Season) -> List<(Int, Unit)> {
-  var begun = List<(Int, Unit)>()
-  for at, entry in season.log {
-    if entry.report.shift is some(shift) and shift.is_first { begun.push((at, shift.unit)) }
-  }
-
-  begun
-}
-
-test "repairs wait their turn, even past midnight, and are done once" {
-  var season = all_fired(1)
-  season.plan.repairs = [none, :today(23), :today(22)]
-  for _ in 0..72 { season.play_hour() }
-  expect repairs_begun(season) == [(22, :diesel), (24, :bertha)]
-}
-
-test "bookings that wait past midnight keep their order, ahead of the new day's" {
-  var season = all_fired(1)
-  season.plan.repairs = [:today(21), :today(23), :today(22)]
-  for _ in 0..25 { season.play_hour() }
-  season.plan.repairs[0] = :today(1)
-  for _ in 0..10 { season.play_hour() }
-  expect repairs_begun(season) == [(21, :agnes), (25, :diesel), (27, :bertha), (30, :agnes)]
-}
-
-test "a booking for tomorrow waits for its hour and for today's leftovers, and is done once" {
-  var season = all_fired(1)
-  season.plan.repairs = [:tomorrow(0), :today(22), :today(23)]
-  for _ in 0..24 { season.play_hour() }
-  season.plan.repairs[1] = :tomorrow(23)
-  for _ in 0..72 { season.play_hour() }
-  expect repairs_begun(season) == [(22, :bertha), (25, :diesel), (27, :agnes), (71, :bertha)]
-}
-
-test "bookings for the same hour go to the cheapest machine first" {
-  var season = all_fired(1)
-  season.plan.repairs = [:today(2), :today(2), :today(2)]
-  for _ in 0..12 { season.play_hour() }
-  expect repairs_begun(season) == [(2, :agnes), (6, :bertha), (9, :diesel)]
-}
-
-test "an order for tomorrow begins at midnight, and then stands from day to day" {
-  var season = all_fired(1)
-  season.plan.tomorrow.is_lit[2] = no_hours
-  season.plan.tomorrow.is_charging = all_day
-  season.plan.tomorrow.cut_order = season.plan.cut_order.with_first(:harbor)
-  for _ in 0..72 { season.play_hour() }
-  for at, entry in season.log {
-    expect entry.orders.is_lit == [true, true, at < 24] and entry.orders.is_charging == (at >= 24)
-    expect (entry.orders.cut_order.places[0] == :harbor) == (at >= 24)
-  }
-}
-
-test "an order for tomorrow is used up at midnight, so it doesn't undo a later one" {
-  var season = all_fired(1)
-  season.plan.tomorrow.is_charging = all_day
-  for _ in 0..24 { season.play_hour() }
-  season.plan.is_charging = no_hours
-  for _ in 0..48 { season.play_hour() }
-  expect season.log.all(entry => not entry.orders.is_charging)
-}
-
-test "the throttle begins off, stands from day to day, and can be changed from midnight" {
-  var season = all_fired(1)
-  season.plan.tomorrow.throttle = :at(200)
-  for _ in 0..48 { season.play_hour() }
-  season.plan.tomorrow.throttle = :off
-  for _ in 0..48 { season.play_hour() }
-  for at, entry in season.log {
-    expect entry.orders.throttle == (if 24 <= at < 72 { :at(200) } else { :off })
-  }
-}
-
 test "the preview uses the forecast, and the day uses the real weather" (seed: Int) {
   var season = all_fired(seed)
   expect season.preview().map(entry => entry.report.sky) == season.forecast(0)
@@ -188,7 +126,7 @@ test "the preview is exact when the forecast is" {
 test "the preview of a part of a day is exact too" {
   var season = all_fired(1)
   season.weather[1].actual = season.weather[1].forecast
-  for _ in 0..24 + 7 { season.play_hour() }
+  play_hours(edit season, 24 + 7)
   expected = season.preview()
   season.play()
   expect expected.size == 17 and season.log[24 + 7..] == expected
@@ -197,7 +135,7 @@ test "the preview of a part of a day is exact too" {
 test "tomorrow's preview starts where today's ends, and uses tomorrow's forecast" {
   var season = all_fired(1)
   season.plan.repairs = [:today(22), none, :today(23)]
-  for _ in 0..each(0, 7, 23) { season.play_hour() }
+  play_hours(edit season, each(0, 7, 23))
   tomorrow = season.preview_tomorrow() else panic("today isn't lost")
   expect tomorrow[0].before == season.preview().last()?.after
   expect tomorrow.map(entry => entry.report.sky) == season.forecast(1)
@@ -209,7 +147,7 @@ type TwoDays = Int where 0 <= it < 48
 // Returns a season that's this many hours old, with these orders waiting.
 fn planned(seed: Int, hours: TwoDays, tomorrow: Changes, repairs: [TwoDays?; 3]) -> Season {
   var season = all_fired(seed)
-  for _ in 0..hours { season.play_hour() }
+  play_hours(edit season, hours)
   season.plan.tomorrow = tomorrow
   for at, from in repairs {
     if from is some(hour) {
@@ -303,128 +241,6 @@ test "a seed's luck doesn't depend on the plan" (seed: Int) {
   }
 
   expect busy.dice.below(1_000_000_000) == idle.dice.below(1_000_000_000)
-}
-
-type Move =
-  | fire(Unit, Hour, Hour, Bool)
-  | charge(Hour, Bool)
-  | cut_first(Place)
-  | throttle(Throttle)
-  | repair(Unit, Hour)
-  | go
-
-// The warm-up, least, most and ramp of each machine, as README.md gives them.
-const ratings = [(5, 450, 1200, 200), (3, 250, 750, 250), (1, 100, 600, 600)]
-
-// The machine was wanted in this hour, and nothing befell it, whatever befell the others.
-fn was_left_to_run(entry: Entry, at: Size) -> Bool {
-  machine = entry.before.machines[at]
-  has_failed = entry.report.failures.any(failure => match failure {
-    :broke_down(unit, _) | :tripped(unit, _, _) => unit == machine.unit
-  })
-
-  entry.orders.is_lit[at]
-    and machine.condition == :sound
-    and not has_failed
-    and entry.report.shift?.unit != machine.unit
-}
-
-// Checks the latest hour from the log alone, as a suspicious player would.
-fn audit(log: [Entry], order: [Place]) {
-  now = log.size - 1
-  entry = log[now]
-  report = entry.report
-  flow = report.flow
-  used = order.sum(place => if report.is_dark[Int(place)] { 0 } else { report.demands[Int(place)] })
-  expect flow.supplied() == used + flow.stored + flow.lost()
-  expect entry.after.charge
-    == 1200 + log.sum(each => each.report.flow.stored - each.report.flow.drawn)
-
-  var possible = flow.wind + min(entry.before.charge, 600)
-  for at, (warm_up, least, most, ramp) in ratings {
-    output = flow.outputs[at]
-    if now >= warm_up and log.last_items(warm_up + 1).all(each => was_left_to_run(each, at)) {
-      expect output > 0
-    }
-
-    if output == 0 { continue }
-    expect at == 0 or now >= warm_up  // Only Agnes is warm when the season opens.
-    expect log.last_items(warm_up + 1).all(each => each.report.fuel[at] > 0)
-    previous = if now == 0 { least } else { log[now - 1].report.flow.outputs[at] }
-    expect least <= output <= most
-    expect if previous == 0 {
-      output <= max(least, ramp)
-    } else {
-      (output - previous).abs() <= ramp
-    }
-
-    utmost = min(most, max(least, previous + ramp))
-    if at < 2 and report.is_dark.has(true) { expect output == utmost }
-    possible += utmost
-  }
-
-  var dark = 0
-  while order[dark..].sum(place => report.demands[Int(place)]) > possible { dark += 1 }
-  for rank, place in order {
-    expect report.is_dark[Int(place)] == (rank < dark)
-    if now > 0 and log[now - 1].report.is_dark[Int(place)] {
-      expect report.demands[Int(place)] > place.usual_demand(report.hour, report.sky.temperature)
-    }
-  }
-}
-
-// Runs the hour again with no throttle, and works out from that what the throttle should have done.
-fn audit_throttle(entry: Entry, luck: Luck) {
-  report = entry.report
-  var island = copy entry.before
-  free = island.run_hour(report.hour, report.sky, luck, Orders { ..entry.orders, throttle: :off })
-  expect report.fuel[2] <= free.fuel[2]
-  expect Report { ..report, flow: free.flow, fuel: free.fuel } == free
-  expect report.flow.outputs[..2] == free.flow.outputs[..2]
-
-  :at(throttle) = entry.orders.throttle else return
-  for_the_town = free.flow.used - free.flow.wind - free.flow.outputs[0] - free.flow.outputs[1]
-  var diesel = min(free.flow.outputs[2], throttle)
-  while for_the_town - diesel > min(entry.before.charge, 600) { diesel += 1 }
-  expect report.flow.outputs[2] == diesel and report.flow.drawn == max(for_the_town - diesel, 0)
-}
-
-fn play_audited(edit season: Season, hours: Size) {
-  for _ in 0..hours {
-    if season.day() == days { return }
-    var dice = copy season.dice, luck = failures.good_luck
-    for edit roll in luck { roll = dice.below(failures.roll_count) }
-    season.play_hour()
-    audit(season.log, season.plan.cut_order.places)
-    audit_throttle(season.log[season.log.size - 1], luck)
-  }
-}
-
-// This plays on after a game is lost, to reach worn machines and very hungry neighborhoods.
-test "every hour of any season keeps the rules" (seed: Int, moves: List<Move>) {
-  var season = all_fired(seed)
-  for move in moves {
-    match move {
-      :fire(unit, a, b, is_on) => for hour in min(a, b)..=max(a, b) {
-        season.plan.is_lit[Int(unit)][hour] = is_on
-      }
-      :charge(hour, is_on) => season.plan.is_charging[hour] = is_on
-      :cut_first(place) => season.plan.cut_order = season.plan.cut_order.with_first(place)
-      :throttle(throttle) => season.plan.throttle = throttle
-      :repair(unit, hour) => season.plan.repairs[Int(unit)] = :today(hour)
-      :go => play_audited(edit season, 17)
-    }
-  }
-
-  play_audited(edit season, days * 24)
-}
-
-test "a season that leans on a throttled diesel keeps the rules" {
-  var season = Season(each(0..5))
-  season.plan.is_lit[2] = all_day
-  season.plan.is_charging = each(no_hours, all_day)
-  season.plan.throttle = :at(each(100, 250))
-  play_audited(edit season, days * 24)
 }
 
 // Each machine runs until it breaks, which gives about 300 breakdowns. Chance alone would move that
