@@ -9,7 +9,7 @@ import ./grid { Throttle }
 import ./journal
 import ./machines { Machine, Unit }
 import ./plan { Booking, Changes, Timetable }
-import ./season { Ending, Entry, Season }
+import ./season { Ending, Entry, Loss, Outlook, Season }
 import ./town { Neighborhood }
 import ./weather { Sky }
 
@@ -154,16 +154,12 @@ fn outages(entries: [Entry]) -> List<Text> {
     .map(run => "{run[0].report.hour}-{run[0].report.hour + run.size}")
 }
 
-fn profit(entries: [Entry]) -> Int { entries.sum(entry => entry.books.profit()) }
-
 // How the plan would do over the rest of today, and then tomorrow if the game would last.
 pub fn outlook(game: Season) -> Text {
-  today = game.preview()
-  cash_tonight = game.cash + profit(today)
-  text = "If the forecast holds: {summary(today)}{warning(today, cash_tonight)}"
-  tomorrow = game.preview_tomorrow() else return text
-  "{text}\nTomorrow: {summary(tomorrow)}"
-    + warning(tomorrow, cash_tonight + profit(tomorrow), suffix: " tomorrow")
+  Outlook { today, tomorrow } = game.outlook()
+  text = "If the forecast holds: {summary(today.entries)}{warning(today.loss)}"
+  next = tomorrow else return text
+  "{text}\nTomorrow: {summary(next.entries)}{warning(next.loss, suffix: " tomorrow")}"
 }
 
 fn summary(entries: [Entry]) -> Text {
@@ -177,19 +173,16 @@ fn summary(entries: [Entry]) -> Text {
     "CUTS at {outages(entries).join(" ")}"
   }
 
-  "{supply}; {journal.signed(profit(entries))} crowns."
+  "{supply}; {journal.signed(season.profit(entries))} crowns."
 }
 
-// A line on the first way that these hours would lose the game, if there is one.
-fn warning(entries: [Entry], closing_cash: Int, suffix: Str = "") -> Text {
-  for entry in entries {
-    if entry.after.neighborhoods.first_where(each => each.patience == 0) is some(angry) {
-      hour = entry.report.hour.zero_pad(2)
-      return "\nThe {angry.place.title} would run OUT OF PATIENCE at {hour}:00{suffix}."
-    }
+fn warning(loss: Loss?, suffix: Str = "") -> Text {
+  match loss {
+    some(:out_of_patience(place, hour)) =>
+      "\nThe {place.title} would run OUT OF PATIENCE at {hour.zero_pad(2)}:00{suffix}."
+    some(:bankrupt) => "\nYou would be BANKRUPT at midnight{suffix}."
+    none => ""
   }
-
-  if closing_cash < 0 { "\nYou would be BANKRUPT at midnight{suffix}." } else { "" }
 }
 
 pub fn status(game: Season) -> Text {

@@ -82,10 +82,8 @@ test "the outlook names just the hours with cuts, in the order that they come" (
 }
 
 test "the outlook warns of bankruptcy" {
-  game = Season(1)
-  hours = game.preview().first_items(1)
-  expect warning(hours, 0) == ""
-  expect warning(hours, -1) == "\nYou would be BANKRUPT at midnight."
+  expect warning(none) == ""
+  expect warning(:bankrupt) == "\nYou would be BANKRUPT at midnight."
 }
 
 test "each ending has its verdict" {

@@ -5,7 +5,7 @@ import ./failures { Failure, Luck }
 import ./grid { Charge, Controls, Flow, Supply, Throttle }
 import ./machines { Band, Condition, Machine, Unit, unit_count }
 import ./rules
-import ./town { Hour, Neighborhood, is_due_demand, is_hour_spent, place_count }
+import ./town { Hour, Neighborhood, Place, is_due_demand, is_hour_spent, place_count }
 import ./weather { Sky }
 
 // What the player wants in one hour.
@@ -44,6 +44,11 @@ pub fn Island.new() -> Island {
       Neighborhood(:farms),
     ],
   }
+}
+
+// The first place that has run out of patience.
+pub fn Island.angry_place(self) -> Place? {
+  @neighborhoods.first_where(each => each.patience == 0)?.place
 }
 
 // What happened in an hour.

@@ -221,7 +221,7 @@ pub fn totals(entries: [Entry]) -> List<Text> {
   fuel = entries.sum(entry => entry.books.fuel).with_commas()
   parts = entries.sum(entry => entry.books.parts).with_commas()
   wages = entries.sum(entry => entry.books.wages).with_commas()
-  profit = signed(entries.sum(entry => entry.books.profit()))
+  profit = signed(season.profit(entries))
   [
     "Energy  {supplied} kWh supplied = {used} used + {stored} stored + {lost} lost",
     "Fuel    {fuels.join(" and ")}",

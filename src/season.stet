@@ -17,6 +17,8 @@ pub type Ending = ship_came | bankrupt | out_of_patience(Place)
 // An hour in the log, with the island before and after it.
 pub data Entry { report: Report, books: Books, orders: Orders, before: Island, after: Island }
 
+pub fn profit(entries: [Entry]) -> Int { entries.sum(entry => entry.books.profit()) }
+
 spec fn Entry.keeps_rules(self) -> Bool { rules.are_kept(@before, @orders, @report, @after) }
 
 pub type Season {
@@ -98,10 +100,7 @@ pub fn Season.ending(self) -> Ending? {
     @island.neighborhoods[Int(place)].patience == 0
   }
 
-  if @island.neighborhoods.first_where(each => each.patience == 0) is some(angry) {
-    return :out_of_patience(angry.place)
-  }
-
+  if @island.angry_place() is some(place) { return :out_of_patience(place) }
   if @hour() == 0 and @cash < 0 { return :bankrupt }
   if @day() >= days { :ship_came } else { none }
 }
@@ -245,18 +244,51 @@ pub fn Season.preview(self) -> List<Entry> {
   foresee(edit island, edit plan, @forecast(@day()), @hour())
 }
 
-// Tomorrow, from where today's preview ends. It's none if that preview ends the game.
+// How a preview would lose the game.
+pub type Loss = out_of_patience(Place, Hour) | bankrupt
+
+// The first way that these hours, which end at midnight, would lose the game.
+fn first_loss(entries: [Entry], closing_cash: Int) -> Loss? {
+  // Every hour counts, since a place that ran out of patience may have some again by midnight.
+  for entry in entries {
+    if entry.after.angry_place() is some(place) {
+      return :out_of_patience(place, entry.report.hour)
+    }
+  }
+
+  if closing_cash < 0 { :bankrupt } else { none }
+}
+
+// A day's previewed hours, and what they would come to.
+pub data Prospect { entries: List<Entry>, closing_cash: Int, loss: Loss? }
+
+fn Prospect.of(take entries: List<Entry>, opening_cash: Int) -> Prospect {
+  closing_cash = opening_cash + profit(entries)
+  loss = first_loss(entries, closing_cash)
+  Prospect { entries, closing_cash, loss }
+}
+
+// Tomorrow starts where today's preview ends. It's none if that preview ends the game.
+pub data Outlook { today: Prospect, tomorrow: Prospect? }
+
+pub fn Season.outlook(self) -> Outlook {
+  require @ending() is none
+
+  var island = copy @island, plan = copy @plan
+  today = Prospect.of(foresee(edit island, edit plan, @forecast(@day()), @hour()), @cash)
+  if @is_last_day() or today.loss is not none { return Outlook { today, tomorrow: none } }
+
+  entries = foresee(edit island, edit plan, @forecast(@day() + 1), 0)
+  tomorrow = Prospect.of(entries, today.closing_cash)
+  Outlook { today, tomorrow }
+}
+
+// The hours of the outlook's tomorrow.
 pub fn Season.preview_tomorrow(self) -> List<Entry>? {
   require @ending() is none
 
-  if @is_last_day() { return none }
-  var island = copy @island, plan = copy @plan
-  today = foresee(edit island, edit plan, @forecast(@day()), @hour())
-
-  // Every hour counts, since a place that ran out of patience may have some again by midnight.
-  if today.any(entry => entry.after.neighborhoods.any(each => each.patience == 0)) { return none }
-  if @cash + today.sum(entry => entry.books.profit()) < 0 { return none }
-  foresee(edit island, edit plan, @forecast(@day() + 1), 0)
+  tomorrow = try @outlook().tomorrow
+  tomorrow.entries
 }
 
 // Two seasons that look the same to the player have the same previews, whatever their real weather
@@ -268,4 +300,5 @@ pub proof fn previews_give_nothing_away(a: Season, b: Season) {
   require every day in 0..days { a.weather[day].forecast == b.weather[day].forecast }
   claim a.preview() == b.preview()
   claim a.preview_tomorrow() == b.preview_tomorrow()
+  claim if a.outlook() returns first and b.outlook() returns second { first == second }
 }

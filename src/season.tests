@@ -200,13 +200,19 @@ test "the previews give away neither the real weather nor the luck" (
   expect twin.preview_tomorrow() == season.preview_tomorrow()
 }
 
+test "a preview that ends with an empty cash box isn't lost, but one that ends in debt is" {
+  hours = Season(1).preview().first_items(1)
+  expect first_loss(hours, 0) is none
+  expect first_loss(hours, -1) == :bankrupt
+}
+
 test "there's a tomorrow after an empty cash box, but not after debt" {
   var season = all_fired(1)
   season.play_hour()
-  profit = season.preview().sum(entry => entry.books.profit())
-  set_cash(edit season, -profit)
+  gain = season.preview().sum(entry => entry.books.profit())
+  set_cash(edit season, -gain)
   expect season.preview_tomorrow() is not none
-  set_cash(edit season, -profit - 1)
+  set_cash(edit season, -gain - 1)
   expect season.preview_tomorrow() is none
 }
 
