@@ -1,17 +1,15 @@
 // What the player is told before and after a day: the state of things, the forecast and the
 // verdict.
 import unicode
-import ./commands { timetable_text }
 import ./crew
-import ./cuts { CutOrder }
 import ./failures
-import ./grid { Throttle }
+import ./grid
 import ./journal
-import ./machines { Machine, Unit }
-import ./plan { Booking, Changes, Timetable }
+import ./machines { Machine }
 import ./season { Ending, Entry, Loss, Outlook, Season }
 import ./town { Neighborhood }
 import ./weather { Sky }
+import ./wording { booking_text, clock, timetable_text }
 
 fn machine_state(game: Season, machine: Machine) -> Text {
   match machine.condition {
@@ -33,15 +31,6 @@ fn daily_risk(machine: Machine) -> Text {
   "{(100.0 * (1.0 - (1.0 - hourly).powi(24))).to_fixed(0)}%"
 }
 
-fn booking_text(booking: Booking) -> Text {
-  match booking {
-    // Nobody waits for more than the other two machines' repairs, which is less than a day.
-    :left_over(hour, _) => "{hour} yesterday"
-    :today(hour) => "{hour}"
-    :tomorrow(hour) => "{hour} tomorrow"
-  }
-}
-
 fn repair_cell(game: Season, machine: Machine) -> Text {
   if machine.condition == :in_repair { return "under way" }
   job = crew.estimate(machine)
@@ -52,38 +41,6 @@ fn repair_cell(game: Season, machine: Machine) -> Text {
   }
 
   "{job.hours} h, {job.parts.with_commas()}{booked}"
-}
-
-// These four word an order for tomorrow in the way that it's typed.
-pub fn firing_from_midnight(unit: Unit, timetable: Timetable) -> Text {
-  "From midnight: fire {unit.name} {timetable_text(timetable)}"
-}
-
-pub fn charging_from_midnight(timetable: Timetable) -> Text {
-  "From midnight: charge {timetable_text(timetable)}"
-}
-
-pub fn cuts_from_midnight(order: CutOrder) -> Text {
-  "From midnight: cut {order.places.map(place => place.name).join(" ")}"
-}
-
-pub fn throttle_from_midnight(throttle: Throttle) -> Text {
-  setting = if throttle is :at(output) { "{output}" } else { "off" }
-  "From midnight: throttle {setting}"
-}
-
-fn orders_for_tomorrow(changes: Changes) -> Text {
-  var text = ""
-  for unit in Unit.all {
-    if changes.is_lit[Int(unit)] is some(timetable) {
-      text.add("{firing_from_midnight(unit, timetable)}\n")
-    }
-  }
-
-  if changes.is_charging is some(timetable) { text.add("{charging_from_midnight(timetable)}\n") }
-  if changes.cut_order is some(order) { text.add("{cuts_from_midnight(order)}\n") }
-  if changes.throttle is some(throttle) { text.add("{throttle_from_midnight(throttle)}\n") }
-  text
 }
 
 fn station(game: Season) -> Text {
@@ -103,7 +60,7 @@ fn station(game: Season) -> Text {
   unicode.format_table(rows, [:left, :left, :right, :right])
     + "Battery  {game.island.charge} of {grid.battery_capacity} kWh, "
     + "charge {timetable_text(game.plan.is_charging)}{throttle}\n"
-    + orders_for_tomorrow(game.plan.tomorrow)
+    + game.plan.tomorrow.list().map(order => "{wording.from_midnight(order)}\n").join("")
 }
 
 fn appetite(neighborhood: Neighborhood) -> Text {
@@ -166,7 +123,7 @@ fn summary(entries: [Entry]) -> Text {
   dark_hours = entries.count(entry => entry.report.has_cuts())
   tightest = entries.min_by(entry => entry.report.spare()) else panic("a day has an hour left")
   supply = if dark_hours == 0 {
-    "no cuts, {tightest.report.spare()} kW to spare at {tightest.report.hour.zero_pad(2)}:00"
+    "no cuts, {tightest.report.spare()} kW to spare at {clock(tightest.report.hour)}"
   } else if dark_hours == 24 {
     "CUTS all day"
   } else {
@@ -179,14 +136,14 @@ fn summary(entries: [Entry]) -> Text {
 fn warning(loss: Loss?, suffix: Str = "") -> Text {
   match loss {
     some(:out_of_patience(place, hour)) =>
-      "\nThe {place.title} would run OUT OF PATIENCE at {hour.zero_pad(2)}:00{suffix}."
+      "\nThe {place.title} would run OUT OF PATIENCE at {clock(hour)}{suffix}."
     some(:bankrupt) => "\nYou would be BANKRUPT at midnight{suffix}."
     none => ""
   }
 }
 
 pub fn status(game: Season) -> Text {
-  title = "=== Day {game.day() + 1} of {season.days}, {game.hour().zero_pad(2)}:00. "
+  title = "=== Day {game.day() + 1} of {season.days}, {clock(game.hour())}. "
     + "Cash: {game.cash.with_commas()} crowns ==="
   [title, station(game), neighborhoods(game), forecast(game), outlook(game)].join("\n")
 }
@@ -206,7 +163,7 @@ pub fn verdict(game: Season, ending: Ending) -> Text {
       + reputation(patience)
     :bankrupt => "YOU LOSE. The cash box is empty, and the stokers walk out."
     :out_of_patience(place) =>
-      "YOU LOSE. The {place.title} ran out of patience, and the council " + "takes your keys."
+      "YOU LOSE. The {place.title} ran out of patience, and the council takes your keys."
   }
 
   dark_hours = game.log.count(entry => entry.report.has_cuts())

@@ -1,4 +1,5 @@
 import ./fixtures { all_fired }
+import ./plan { Timetable }
 
 test "the morning after a neglected day" {
   var game = Season(1)
@@ -28,14 +29,6 @@ test "the morning after a neglected day" {
     If the forecast holds: CUTS at 0-15 16-18 23-24; -5,708 crowns.
     The Market would run OUT OF PATIENCE at 12:00.
     """
-}
-
-test booking_text {
-  :left_over(23, 1) => "23 yesterday"
-  :today(0)         => "0"
-  :today(23)        => "23"
-  :tomorrow(0)      => "0 tomorrow"
-  :tomorrow(23)     => "23 tomorrow"
 }
 
 test "a sound plan's outlook names its tightest hour" {

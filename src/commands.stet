@@ -126,19 +126,3 @@ pub fn parse(line: Str) -> Command {
     else => :today(parse_order(words))
   }
 }
-
-// Writes hours in the way that they're typed.
-pub fn timetable_text(timetable: Timetable) -> Text {
-  if timetable == all_day { return "all" }
-  if timetable == no_hours { return "off" }
-
-  var spans = List<Text>()
-  for from in 0..24 {
-    if not timetable[from] or timetable[(from + 23) % 24] { continue }
-    var last = from
-    while timetable[(last + 1) % 24] { last = (last + 1) % 24 }
-    spans.push("{from}-{last + 1}")
-  }
-
-  spans.join(" ")
-}

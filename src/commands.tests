@@ -1,4 +1,5 @@
-fn during(hours: [Int]) -> Timetable {
+// A timetable with just these hours.
+pub fn during(hours: [Int]) -> Timetable {
   var timetable = no_hours
   for hour in hours { timetable[hour] = true }
   timetable
@@ -70,12 +71,6 @@ test "each mistake is named" {
   expect parse(each("repair a 24", "repair a 1 2")) fails :bad_repair
   expect parse("log one") fails :bad_day
   expect parse(each("dance", "go on")) fails :unknown_command
-}
-
-expect timetable_text(during([0, 1, 5, 23])) == "5-6 23-2"
-
-test "any timetable reads back as it's shown" (timetable: Timetable) {
-  expect parse("charge {timetable_text(timetable)}") == :today(:charge(timetable))
 }
 
 test parse {

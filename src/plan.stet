@@ -64,12 +64,31 @@ pub spec fn Booking.is_kept(self, is_midnight: Bool, after: Booking) -> Bool {
   if is_midnight { after.start() == @start() - 24 } else { after == self }
 }
 
+// The setting of one part of the plan.
+pub type StandingOrder =
+  | fire(Unit, Timetable)
+  | charge(Timetable)
+  | cut(CutOrder)
+  | throttle(Throttle)
+
 // The orders that take effect at midnight. A part that has none follows today's plan.
 pub data Changes {
   is_lit: [Timetable?; unit_count] = [none; unit_count],
   is_charging: Timetable? = none,
   cut_order: CutOrder? = none,
   throttle: Throttle? = none,
+}
+
+pub fn Changes.list(self) -> List<StandingOrder> {
+  var orders = List<StandingOrder>()
+  for unit in Unit.all {
+    if @is_lit[Int(unit)] is some(timetable) { orders.push(:fire(unit, timetable)) }
+  }
+
+  if @is_charging is some(timetable) { orders.push(:charge(timetable)) }
+  if @cut_order is some(cut_order) { orders.push(:cut(cut_order)) }
+  if @throttle is some(throttle) { orders.push(:throttle(throttle)) }
+  orders
 }
 
 pub data Plan {

@@ -1,12 +1,13 @@
-// Carries out the player's commands, and words the replies.
+// Carries out the player's commands, or says why it can't, and puts the replies together.
 import ./briefing
-import ./commands { Command, Order, timetable_text }
+import ./commands { Command, Order }
 import ./crew
 import ./journal
 import ./machines { Unit, unit_count }
 import ./manual
 import ./plan { Booking, Changes, Plan }
 import ./season { Entry, Season }
+import ./wording
 
 const preview_title = "The plan, by the forecast, for day"
 
@@ -115,7 +116,7 @@ fn obey(edit game: Season, command: Command) -> Text {
     :tomorrow(order) => order_tomorrow(edit game, order)
     :tomorrow_off => {
       game.plan.drop_tomorrow()
-      with_outlook(game, "Tomorrow follows today's plan.")
+      with_outlook(game, wording.tomorrow_dropped)
     }
     :tomorrow_plan => {
       entries = game.preview_tomorrow() else return "By the forecast, the game is lost today."
@@ -135,11 +136,11 @@ fn order_today(edit game: Season, order: Order) -> Text {
   match order {
     :fire(unit, timetable) => {
       game.plan.is_lit[Int(unit)] = timetable
-      with_outlook(game, "Firing hours for {unit.title}: {timetable_text(timetable)}.")
+      with_outlook(game, wording.from_now(:fire(unit, timetable)))
     }
     :charge(timetable) => {
       game.plan.is_charging = timetable
-      with_outlook(game, "Charging hours: {timetable_text(timetable)}.")
+      with_outlook(game, wording.from_now(:charge(timetable)))
     }
     :repair(unit, hour) => book_repair(edit game, unit, :today(hour else game.hour()))
     :cancel_repair(unit) => {
@@ -148,17 +149,15 @@ fn order_today(edit game: Season, order: Order) -> Text {
       }
 
       game.plan.repairs[Int(unit)] = none
-      with_outlook(game, "No repair is booked for {unit.title}.")
+      with_outlook(game, wording.not_booked(unit))
     }
     :cut(places) => {
       game.plan.cut_order = game.plan.cut_order.led_by(places)
-      titles = game.plan.cut_order.places.map(place => place.title).join(", ")
-      with_outlook(game, "Cut order: {titles}.")
+      with_outlook(game, wording.from_now(:cut(game.plan.cut_order)))
     }
     :throttle(throttle) => {
       game.plan.throttle = throttle
-      setting = if throttle is :at(output) { "{output} kW" } else { "off" }
-      with_outlook(game, "Diesel throttle: {setting}.")
+      with_outlook(game, wording.from_now(:throttle(throttle)))
     }
   }
 }
@@ -167,25 +166,25 @@ fn order_tomorrow(edit game: Season, order: Order) -> Text {
   match order {
     :fire(unit, timetable) => {
       game.plan.tomorrow.is_lit[Int(unit)] = timetable
-      with_outlook(game, briefing.firing_from_midnight(unit, timetable))
+      with_outlook(game, wording.from_midnight(:fire(unit, timetable)))
     }
     :charge(timetable) => {
       game.plan.tomorrow.is_charging = timetable
-      with_outlook(game, briefing.charging_from_midnight(timetable))
+      with_outlook(game, wording.from_midnight(:charge(timetable)))
     }
     :repair(unit, hour) => book_repair(edit game, unit, :tomorrow(hour else 0))
     :cancel_repair(unit) => {
       game.plan.cancel_repair_tomorrow(unit)
-      with_outlook(game, "No repair is booked for {unit.title} tomorrow.")
+      with_outlook(game, wording.not_booked_tomorrow(unit))
     }
     :cut(places) => {
       cut_order = game.plan.cut_order_tomorrow().led_by(places)
       game.plan.tomorrow.cut_order = cut_order
-      with_outlook(game, briefing.cuts_from_midnight(cut_order))
+      with_outlook(game, wording.from_midnight(:cut(cut_order)))
     }
     :throttle(throttle) => {
       game.plan.tomorrow.throttle = throttle
-      with_outlook(game, briefing.throttle_from_midnight(throttle))
+      with_outlook(game, wording.from_midnight(:throttle(throttle)))
     }
   }
 }
@@ -195,7 +194,7 @@ fn with_outlook(game: Season, change: Str) -> Text { "{change}\n{briefing.outloo
 fn book_repair(edit game: Season, unit: Unit, booking: Booking) -> Text {
   if game.is_in_repair(unit) { return "The crew is already at work on {unit.title}." }
   if booking is :today(hour) and hour < game.hour() {
-    return "It's already {game.hour().zero_pad(2)}:00."
+    return "It's already {wording.clock(game.hour())}."
   }
 
   if booking is :tomorrow(_) and game.plan.is_booked_today(unit) {
@@ -203,13 +202,8 @@ fn book_repair(edit game: Season, unit: Unit, booking: Booking) -> Text {
   }
 
   game.plan.repairs[Int(unit)] = booking
-  day = if booking is :tomorrow(_) { " tomorrow" } else { "" }
   job = crew.estimate(game.island.machines[Int(unit)])
-  with_outlook(
-    game,
-    "{unit.title} is booked from {booking.hour().zero_pad(2)}:00{day}: {job.hours} hours, "
-      + "and {job.parts.with_commas()} crowns in parts.",
-  )
+  with_outlook(game, wording.booked(unit, booking, job))
 }
 
 fn hourly(game: Season, title: Str, day: Size, entries: [Entry]) -> Text {
