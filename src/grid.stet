@@ -1,6 +1,5 @@
 // Shares an hour's load among the wind, the generators and the battery. Since each step of the
 // game is an hour, a kW of power is also a kWh of energy.
-import arrays
 import ./machines { Band, Unit, unit_count }
 
 pub const battery_capacity = 2400  // kWh
@@ -196,7 +195,8 @@ pub fn dispatch(supply: Supply, load: Size, controls: Controls) -> Flow {
 
   room = min(battery_rate, battery_capacity - supply.charge)
   wanted = if controls.is_charging { load + room } else { load }
-  bands = arrays.map(Unit.all, unit => supply.working_band(unit, load, controls))
+  var bands = supply.bands
+  for at, unit in Unit.all { bands[at] = supply.working_band(unit, load, controls) }
   outputs = load_machines(bands, wanted - supply.wind)
   made = supply.wind + outputs.sum()
   surplus = max(made - load, 0)
