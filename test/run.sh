@@ -15,7 +15,9 @@ printf '%s\n' 'fire bertha all' 'charge all' go go go \
 grep -q '^YOU WIN' out
 grep -q '^Cuts in 0 of 336 hours' out
 
-# That season has no throttle and no cuts, so every hour is as it was before there was a throttle.
+# This checksum pins the printed rows of all 336 hours of that season, which has no cuts. Renew it
+# only when a change is meant to alter those rows, through the weather, the dice, the numbers, a
+# rule or the log's layout. Compare the old rows with the new first, and say why in the commit.
 test "$(grep '^[0-2][0-9] ' out | cksum)" = '3001746098 26880'
 
 # Each day's printed energy adds up.
@@ -32,7 +34,8 @@ tr -d , < out | awk '
   /Cash: / { sub(/.*Cash: /, ""); shown++; if ($1 != cash) bad = 1 }
   END { exit bad || shown < 15 }'
 
-# A season that does have cuts is as it was then until the first, at 11:00 on day 2.
+# This one pins the 35 rows that lead up to another season's first cut, at 11:00 on day 2. Renew it
+# on the same terms. A change to what happens during a cut should move neither checksum.
 printf '%s\n' 'fire bertha 13-22' 'cut terraces' go go | "$PROGRAM" --seed 158 > out
 test "$(grep '^[0-2][0-9] ' out | head -n 35 | cksum)" = '3983361825 2800'
 
