@@ -209,7 +209,9 @@ pub fn Plan.pass_midnight(edit self) {
   // A repair that the crew didn't get to is due first thing, and one for the new day at its hour.
   claim every at in 0..unit_count {
     if old @repairs[at] is some(booking) {
-      every hour in 0..24 { @is_due(at, hour) == (booking.start() <= 24 + hour) }
+      @repairs[at] is some(kept)
+        and booking.is_kept(true, kept)
+        and every hour in 0..24 { @is_due(at, hour) == (booking.start() <= 24 + hour) }
     } else {
       @repairs[at] is none
     }
